@@ -1,0 +1,71 @@
+// The spring-loaded plate in the toy's base, and the slack that it gives to each peg.
+import ./length { Length, mm }
+
+const full_depth = 20 * mm
+const full_tilt = 13 * mm
+
+// A distance from the plate's center, in hundredths of the way to the ring of pegs.
+pub type Offset = Int where -100 <= it <= 100
+pub type Percent = Int where 0 <= it <= 100
+pub type Depth = Int where 0 <= it <= full_depth
+pub type Tilt = Int where -full_tilt <= it <= full_tilt
+
+// The places where a string can be tied. Left and right are the dog's own.
+pub table Peg | label: Str    | forward: Offset | rightward: Offset {
+  center      | "center"      | 0               | 0
+  front       | "front"       | 100             | 0
+  front_right | "front right" | 70              | 70
+  right       | "right"       | 0               | 100
+  back_right  | "back right"  | -70             | 70
+  back        | "back"        | -100            | 0
+  back_left   | "back left"   | -70             | -70
+  left        | "left"        | 0               | -100
+  front_left  | "front left"  | 70              | -70
+}
+
+// `depth` is how far the center is pushed in. `pitch` is how much further in the front peg is, and
+// `roll` is the same for the right peg.
+pub data Plate { depth: Depth = 0, pitch: Tilt = 0, roll: Tilt = 0 }
+
+// How far a peg has been pushed in. It's negative on the far side of a tilted plate.
+pub fn Plate.travel(self, peg: Peg) -> Int {
+  @depth + (@pitch * peg.forward + @roll * peg.rightward) / 100
+}
+
+// This is the only source of slack, and it knows nothing but the plate and the peg.
+pub fn Plate.slack(self, peg: Peg) -> Length {
+  claim if @pitch == 0 and @roll == 0 { result == @depth }
+
+  max(0, @travel(peg))
+}
+
+// A thumb on the plate.
+pub data Press { forward: Offset = 0, rightward: Offset = 0, force: Percent = 100 }
+
+pub fn Press.on(peg: Peg, force: Percent = 100) -> Press {
+  Press { forward: peg.forward, rightward: peg.rightward, force }
+}
+
+// Where the plate comes to rest under this press. Toward an edge, it sinks less and tilts more.
+pub fn Press.plate(self) -> Plate {
+  off_center = min(100, (@forward * @forward + @rightward * @rightward) / 100)
+  Plate {
+    depth: full_depth / 1_000_000 * @force * (10_000 - 62 * off_center),
+    pitch: full_tilt / 10_000 * @force * @forward,
+    roll: full_tilt / 10_000 * @force * @rightward,
+  }
+}
+
+pub proof fn a_plate_at_rest_holds_every_string_taut(peg: Peg) { claim Plate {}.slack(peg) == 0 }
+
+pub proof fn the_center_loosens_every_string_alike(force: Percent, peg: Peg) {
+  claim Press.on(:center, force: force).plate().slack(peg) == force * mm / 5
+}
+
+// A press on an outer peg loosens that side of the plate, and leaves the far side taut.
+pub proof fn an_edge_loosens_only_its_own_side(pressed: Peg, force: Percent, peg: Peg) {
+  spec nearness = pressed.forward * peg.forward + pressed.rightward * peg.rightward
+  spec slack = Press.on(pressed, force: force).plate().slack(peg)
+  claim if nearness > 0 and force > 0 { slack > 0 }
+  claim if nearness < 0 { slack == 0 }
+}
