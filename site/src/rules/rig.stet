@@ -1,0 +1,101 @@
+// How a dog is put together: the shape of each bead, and the route of each string. There's one
+// string for each limb, and it goes by the name of the limb that it ends in.
+import ./beads { Bead, Leg, Limb, Shape, bead_count, head, limb_of }
+import ./length { Length }
+import ./plate { Peg, Plate }
+
+pub data Rig {
+  shapes: [Shape; bead_count],
+  pegs: [Peg; 6],
+  // The neck's and the tail's strings each have to climb through a leg to reach the body.
+  neck_leg: Leg,
+  tail_leg: Leg,
+}
+
+// The dog as it comes out of the box.
+pub const classic = Rig {
+  shapes: [
+    :barrel, :round, :barrel, :round,
+    :barrel, :round, :barrel, :round,
+    :barrel, :round, :barrel, :round,
+    :barrel, :round, :barrel, :round,
+    :round, :round, :round, :round,
+    :round, :barrel, :barrel, :barrel, :cone,
+  ],
+  pegs: [:front_left, :front_right, :back_left, :back_right, :front, :back],
+  neck_leg: :left_fore,
+  tail_leg: :right_hind,
+}
+
+pub fn Rig.peg(self, string: Limb) -> Peg { @pegs[Int(string)] }
+
+// The leg by which a string leaves the base.
+pub fn Rig.leg(self, string: Limb) -> Leg {
+  match string {
+    :neck => @neck_leg
+    :tail => @tail_leg
+    else => string
+  }
+}
+
+pub fn Rig.runs_through(self, string: Limb, limb: Limb) -> Bool {
+  limb == string or limb == @leg(string)
+}
+
+// The beads on a string, from the plate to the knot.
+pub fn Rig.route(self, string: Limb) -> List<Bead> {
+  claim every i in 1..result.size { result[i - 1] < result[i] }
+  claim every bead in 0..bead_count { result.has(bead) == @runs_through(string, limb_of(bead)) }
+
+  var route = List<Bead>()
+  for bead in 0..bead_count {
+    if @runs_through(string, limb_of(bead)) { route.push(bead) }
+  }
+
+  route
+}
+
+pub fn Rig.slack(self, string: Limb, plate: Plate) -> Length { plate.slack(@peg(string)) }
+
+// Neither the beads nor the way that a string runs through them has any say in its slack.
+pub proof fn the_plate_alone_decides_slack(a: Rig, b: Rig, string: Limb, plate: Plate) {
+  claim if a.peg(string) == b.peg(string) { a.slack(string, plate) == b.slack(string, plate) }
+}
+
+// Puts a bead of another shape in this one's place. The head is carved, and can't be swapped.
+pub fn Rig.swap(edit self, bead: Bead, shape: Shape) {
+  claim every place in 0..bead_count {
+    @shapes[place] == if place == bead and bead != head { shape } else { (old @shapes)[place] }
+  }
+
+  claim identical(self, Rig { ..old self, shapes: @shapes })
+
+  if bead != head { @shapes[bead] = shape }
+}
+
+pub fn Rig.swap_all(edit self, limb: Limb, shape: Shape) {
+  for bead in limb.first..=limb.last { @swap(bead, shape) }
+}
+
+pub fn Rig.tie(edit self, string: Limb, peg: Peg) {
+  claim every each: Limb {
+    @peg(each) == if each == string { peg } else { (old self).peg(each) }
+  }
+
+  claim identical(self, Rig { ..old self, pegs: @pegs })
+
+  @pegs[Int(string)] = peg
+}
+
+// Sends the neck's or the tail's string up another leg. A leg's own string has nowhere else to go.
+pub fn Rig.reroute(edit self, string: Limb, leg: Leg) {
+  claim every each: Limb {
+    @leg(each)
+      == if each == string and string is :neck | :tail { leg } else { (old self).leg(each) }
+  }
+
+  claim @shapes == old @shapes and @pegs == old @pegs
+
+  if string == :neck { @neck_leg = leg }
+  if string == :tail { @tail_leg = leg }
+}
