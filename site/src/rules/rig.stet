@@ -38,18 +38,19 @@ pub fn Rig.leg(self, string: Limb) -> Leg {
   }
 }
 
-pub fn Rig.runs_through(self, string: Limb, limb: Limb) -> Bool {
-  limb == string or limb == @leg(string)
+// Whether a string runs through a bead.
+pub fn Rig.holds(self, string: Limb, bead: Int) -> Bool {
+  limb_of(bead) == string or limb_of(bead) == @leg(string)
 }
 
 // The beads on a string, from the plate to the knot.
 pub fn Rig.route(self, string: Limb) -> List<Bead> {
   claim every i in 1..result.size { result[i - 1] < result[i] }
-  claim every bead in 0..bead_count { result.has(bead) == @runs_through(string, limb_of(bead)) }
+  claim every bead in 0..bead_count { result.has(bead) == @holds(string, bead) }
 
   var route = List<Bead>()
   for bead in 0..bead_count {
-    if @runs_through(string, limb_of(bead)) { route.push(bead) }
+    if @holds(string, bead) { route.push(bead) }
   }
 
   route
