@@ -33,12 +33,12 @@ claim every bead in 0..bead_count {
   every limb: Limb { (limb_of(bead) == limb) == (limb.first <= bead <= limb.last) }
 }
 
-// `rim` is the radius of the end that a bead stands on, as a share of the bead's own radius. A bead
-// with a wide rim takes more string to tip over, and is slower to do it.
-pub table Shape | label: Str | rim: F64 {
-  diamond       | "Diamond"  | 0.2
-  round         | "Round"    | 0.32
-  barrel        | "Barrel"   | 0.46
-  cone          | "Cone"     | 0.7
-  drum          | "Drum"     | 0.92
+// `foot` and `crown` are the radii of a bead's two rims, as shares of its own radius. It stands on
+// its foot. A wide rim takes more string to rock over, and is slower to start.
+pub table Shape | label: Str | foot: F64 | crown: F64 {
+  diamond       | "Diamond"  | 0.2       | 0.2
+  round         | "Round"    | 0.32      | 0.32
+  barrel        | "Barrel"   | 0.55      | 0.55
+  cone          | "Cone"     | 0.8       | 0.36
+  drum          | "Drum"     | 0.9       | 0.9
 }

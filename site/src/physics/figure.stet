@@ -1,0 +1,67 @@
+// Turns a puppet's joints into places. A bead has no position of its own: it's always put on the
+// end of the one before it, so it can't get out of order.
+import ../rules/beads { Bead, Leg, bead_count, limb_of }
+import ../rules/length { to_mm }
+import ../rules/puppet { Joint, Puppet }
+import ./anatomy { build }
+import ./geometry { Frame, Rotation, Vector, up, vector }
+
+// The sine of half of a right angle, rounded down.
+const steepest = 0.7
+
+// A bead's frame is at the hole in its foot, and its y axis runs through the bead.
+pub data Figure { body: Frame, beads: List<Frame> }
+
+pub fn Figure.new(puppet: Puppet, body: Frame) -> Figure {
+  claim identical(result.body, body) and result.beads.size == bead_count
+  claim every bead in 0..bead_count {
+    identical(result.beads[bead], set_on(seat_of(bead, body, result.beads), puppet, bead))
+  }
+
+  var frames = List<Frame>()
+  for bead in 0..bead_count {
+    frames.push(set_on(seat_of(bead, body, frames), puppet, bead))
+  }
+
+  Figure { body, beads: frames }
+}
+
+// What a bead stands on: the crown of the one before it, or else a paw or the body.
+fn seat_of(bead: Bead, body: Frame, frames: [Frame]) -> Frame {
+  limb = limb_of(bead)
+  if bead > limb.first { return crown_of(frames[bead - 1], bead - 1) }
+  match limb {
+    :neck => body.times(anatomy.neck_seat)
+    :tail => body.times(anatomy.tail_seat)
+    else => anatomy.paw_seat(limb)
+  }
+}
+
+fn crown_of(frame: Frame, bead: Bead) -> Frame {
+  Frame { ..frame, at: frame.transform_point(up * build(bead).length) }
+}
+
+// A bead that rocks on its rim lifts its hole along the line halfway between the two beads' axes.
+// Any more gap than that slides it further along the same line.
+fn set_on(seat: Frame, puppet: Puppet, bead: Bead) -> Frame {
+  joint = puppet.joints[bead]
+  halfway = halfway_axis(joint, anatomy.rim(puppet.rig, bead))
+  turn = Rotation { parts: [halfway.z, 0.0, -halfway.x, halfway.y] }
+  seat.times(Frame { turn, at: halfway * to_mm(joint.gap) })
+}
+
+// The direction halfway between a seat's axis and its bead's, in the seat's frame.
+pub fn halfway_axis(joint: Joint, rim: F64) -> Vector {
+  sine = min(to_mm(joint.rock) / (2.0 * rim), steepest)
+  vector(sine * joint.heading.cos(), (1.0 - sine * sine).sqrt(), sine * joint.heading.sin())
+}
+
+pub fn Figure.seat(self, bead: Bead) -> Frame { seat_of(bead, @body, @beads) }
+
+pub fn Figure.crown(self, bead: Bead) -> Vector { crown_of(@beads[bead], bead).at }
+
+pub fn Figure.center(self, bead: Bead) -> Vector {
+  @beads[bead].transform_point(up * (build(bead).length / 2.0))
+}
+
+pub fn Figure.hip(self, leg: Leg) -> Vector { @body.transform_point(anatomy.hip(leg)) }
