@@ -1,6 +1,6 @@
 // Turns a puppet's joints into places. A bead has no position of its own: it's always put on the
 // end of the one before it, so it can't get out of order.
-import ../rules/beads { Bead, Leg, bead_count, limb_of }
+import ../rules/beads { Bead, Leg, bead_count, legs, limb_of }
 import ../rules/length { to_mm }
 import ../rules/puppet { Joint, Puppet }
 import ./anatomy { build }
@@ -65,3 +65,11 @@ pub fn Figure.center(self, bead: Bead) -> Vector {
 }
 
 pub fn Figure.hip(self, leg: Leg) -> Vector { @body.transform_point(anatomy.hip(leg)) }
+
+// The furthest that any leg is from its socket. This is the solver's error, and would ideally be 0.
+pub fn Figure.hip_strain(self) -> F64 {
+  var worst = 0.0
+  for leg in legs { worst = max(worst, (@crown(leg.last) - @hip(leg)).length()) }
+
+  worst
+}

@@ -3,6 +3,19 @@
 // One unknown times a factor. A list of these stands for their sum, and has to be in order.
 pub data Term { unknown: Int, factor: F64 }
 
+pub fn add_sums(take a: List<Term>, b: [Term]) -> List<Term> {
+  for term in b {
+    at = a.partition_point(other => other.unknown < term.unknown)
+    if at < a.size and a[at].unknown == term.unknown {
+      a[at].factor += term.factor
+    } else {
+      a.insert(at, term)
+    }
+  }
+
+  a
+}
+
 // Only the lower triangle is used. Row r is all zeros before the column `starts[r]`, and skipping
 // those saves most of the work, since one leg has little to do with another.
 pub type Matrix { size: Int, cells: List<F64>, starts: List<Int> }
@@ -18,6 +31,18 @@ pub fn Matrix.add_square(edit self, terms: [Term], weight: F64) {
     (at, scale) = (row.unknown * @size, weight * row.factor)
     for j in 0..=i { @cells[at + terms[j].unknown] += scale * terms[j].factor }
   }
+}
+
+// Returns the dot product of `a` with this matrix times `b`.
+pub fn Matrix.between(self, a: [F64], b: [F64]) -> F64 {
+  var sum = 0.0
+  for row in 0..@size {
+    at = row * @size
+    sum += @cells[at + row] * a[row] * b[row]
+    for k in @starts[row]..row { sum += @cells[at + k] * (a[row] * b[k] + a[k] * b[row]) }
+  }
+
+  sum
 }
 
 // Returns the x for which this matrix times x is `right`.

@@ -1,9 +1,13 @@
 // Finds the best compromise between many weighted demands on some unknowns, by least squares. It
 // knows nothing about dogs.
+import math
 import ./matrix { Matrix, Term }
 
 // The answer has to come in time for the next frame, so a hard problem gets the best so far.
 const max_rounds = 30
+
+// Jumping straight to each round's answer is usually quickest, but it can go in circles.
+const bold_rounds = 5
 
 data Limit { terms: List<Term>, floor: F64, weight: F64 }
 
@@ -34,15 +38,38 @@ pub fn Problem.at_least(edit self, take terms: List<Term>, floor: F64, weight: F
 // This is Newton's method. It guesses which limits are pressed against, solves as if those were
 // targets, and goes round again until the guess was right.
 pub fn Problem.solve(self, take guess: List<F64>) -> List<F64> {
-  var pressed = @pressed_by(guess)
-  for _ in 0..max_rounds {
-    guess = @solve_against(pressed)
-    now_pressed = @pressed_by(guess)
-    if now_pressed == pressed { break }
-    pressed = now_pressed
+  for round in 0..max_rounds {
+    pressed = @pressed_by(guess)
+    answer = @solve_against(pressed)
+    if @pressed_by(answer) == pressed { return answer }
+    share = if round < bold_rounds { 1.0 } else { @best_share(guess, answer) }
+    for i in 0..guess.size { guess[i] += share * (answer[i] - guess[i]) }
   }
 
   guess
+}
+
+// How far to go from `from` to `to` for the least cost, which is where its slope is 0.
+fn Problem.best_share(self, from: [F64], to: [F64]) -> F64 {
+  way = List.filled_by(from.size, i => to[i] - from[i])
+  first_slope = @matrix.between(way, from) - math.dot(@pull, way)
+  curve = @matrix.between(way, way)
+  shortfalls = @limits
+    .map(limit => (limit.shortfall(from), limit.shortfall(to), limit.weight))
+    .filter(((start, end, _)) => start > 0.0 or end > 0.0)
+
+  var low = 0.0, high = 1.0
+  for _ in 0..24 {
+    share = (low + high) / 2.0
+    slope = first_slope
+      + curve * share
+      + shortfalls.sum(
+        ((start, end, weight)) => weight * (end - start) * max(0.0, start + share * (end - start))
+      )
+    if slope < 0.0 { low = share } else { high = share }
+  }
+
+  high
 }
 
 fn Problem.pressed_by(self, values: [F64]) -> List<Bool> {

@@ -39,6 +39,20 @@ pub fn Plate.slack(self, peg: Peg) -> Length {
   max(0, @travel(peg))
 }
 
+// Where the plate is one step of the physics later. It slows down as it arrives, so that the last
+// beads can be seen to drop into their seats.
+pub fn Plate.toward(self, goal: Plate) -> Plate {
+  (depth, pitch, roll) = (goal.depth - @depth, goal.pitch - @pitch, goal.roll - @roll)
+  distance = depth.abs() + max(pitch.abs(), roll.abs())
+  stride = (distance / 9).clamp(mm / 30, mm / 2)
+  if distance <= stride { return goal }
+  Plate {
+    depth: @depth + depth * stride / distance,
+    pitch: @pitch + pitch * stride / distance,
+    roll: @roll + roll * stride / distance,
+  }
+}
+
 // A thumb on the plate.
 pub data Press { forward: Offset = 0, rightward: Offset = 0, force: Percent = 100 }
 

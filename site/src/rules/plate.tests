@@ -16,3 +16,10 @@ test "a press on the left leaves the right taut" {
 test "pressing harder never tightens a string" (press: Press, peg: Peg) {
   expect press.plate().slack(peg) <= Press { ..press, force: 100 }.plate().slack(peg)
 }
+
+test "the plate gets from anywhere to anywhere within a second" (from: Plate, goal: Plate) {
+  var plate = from
+  for _ in 0..120 { plate = plate.toward(goal) }
+
+  expect plate == goal
+}

@@ -1,0 +1,156 @@
+// The moving dog. At each step, every part would like to carry on as it was going and fall a
+// little. The solver finds the nearest move that the toy can make, and the rules have the last
+// word.
+import ../rules/beads { bead_count, head }
+import ../rules/length { to_mm }
+import ../rules/plate { Percent, Plate }
+import ../rules/puppet { Joint, Puppet, seated }
+import ../rules/rig { Rig }
+import ./anatomy { build }
+import ./contacts { add_contacts }
+import ./figure { Figure }
+import ./geometry { Frame, Vector, axes, forward, up, vector, zero }
+import ./linkage { Link, Linkage, moved_body, moved_joints, unknown_count }
+import ./solver { Problem }
+import ./tethers { add_tethers }
+
+pub const steps_per_second = 120
+
+// How far something falls in its first step. It's a quarter of real gravity, at which a toy this
+// small would be down before you saw it go.
+const fall = 0.17
+const speed_kept = 0.99
+
+// The furthest that a leg may be from the middle of its socket, in millimeters.
+const max_strain = 1.0
+const max_corrections = 6
+
+const no_changes = List.filled(unknown_count, 0.0)
+
+// `center` is in the link's own frame, and `spread` is how far its mass is from there on average.
+data Weight { link: Link, mass: F64, center: Vector, spread: F64 }
+
+const weights = List.filled_by(bead_count, weight_of)
+  + [Weight { link: :body, mass: 10.0, center: zero, spread: 15.0 }]
+
+fn weight_of(bead: Int) -> Weight {
+  size = build(bead)
+  center = if bead == head {
+    anatomy.face.transform_point(forward * 7.0)
+  } else {
+    up * (size.length / 2.0)
+  }
+
+  Weight { link: :bead(bead), mass: size.mass, center, spread: size.radius * 0.7 }
+}
+
+pub type Motion {
+  pub readonly puppet: Puppet,
+  pub readonly figure: Figure,
+  // The figure one step ago, which gives every part's speed.
+  pub readonly earlier: Figure,
+  // The solver's last answer, which is a good guess at its next.
+  changes: List<F64>,
+}
+
+pub fn Motion.new(rig: Rig) -> Motion {
+  puppet = Puppet(rig, Plate {}, seated)
+  figure = Figure(puppet, anatomy.standing_body)
+  Motion { puppet, figure, earlier: figure, changes: no_changes }
+}
+
+// Moves the plate a step toward `goal`, and lets the dog follow.
+pub fn Motion.step(edit self, goal: Plate) {
+  // The dog has no say in where the plate goes, or in how it's threaded.
+  claim @puppet.plate == (old @puppet.plate).toward(goal) and @puppet.rig == old @puppet.rig
+
+  plate = @puppet.plate.toward(goal)
+  urges = weights.map(weight => @urge(weight))
+  @earlier = @figure
+  @changes = @advance(plate, urges, copy @changes)
+  @mend_hips()
+
+  // Now and then the legs lock against each other. A jerk frees them, as it would in the real toy,
+  // and the last jerk stands the dog right up.
+  for percent_kept in [80, 70, 50] {
+    if @figure.hip_strain() <= max_strain { return }
+    @jerk(percent_kept)
+    @mend_hips()
+  }
+
+  if @figure.hip_strain() > max_strain { @jerk(0) }
+}
+
+// The solver treats each swing as a straight line, so a fast one pulls the hips apart a little.
+fn Motion.mend_hips(edit self) {
+  claim @puppet.plate == old @puppet.plate and @puppet.rig == old @puppet.rig
+
+  for _ in 0..max_corrections {
+    if @figure.hip_strain() < max_strain / 4.0 { break }
+    _ = @advance(@puppet.plate, weights.map(_ => Urge { move: zero, spin: zero }), no_changes)
+  }
+}
+
+// Pulls the whole dog toward standing, keeping only a part of its pose.
+fn Motion.jerk(edit self, kept: Percent) {
+  claim @puppet.plate == old @puppet.plate and @puppet.rig == old @puppet.rig
+
+  var joints = copy @puppet.joints
+  for edit joint in joints {
+    joint = Joint { ..joint, gap: joint.gap * kept / 100, rock: joint.rock * kept / 100 }
+  }
+
+  (home, body, share) = (anatomy.standing_body, @figure.body, F64(kept) / 100.0)
+  @puppet = Puppet(@puppet.rig, @puppet.plate, joints)
+  @figure = Figure(@puppet, Frame {
+    at: home.at.mix(body.at, share),
+    turn: home.turn.slerp(body.turn, share),
+  })
+
+  @earlier = @figure
+}
+
+// How a link would move in this step if nothing held it.
+data Urge { move: Vector, spin: Vector }
+
+fn Motion.urge(self, weight: Weight) -> Urge {
+  (now, before) = (frame_of(@figure, weight.link), frame_of(@earlier, weight.link))
+  last_move = now.transform_point(weight.center) - before.transform_point(weight.center)
+  Urge {
+    move: last_move * speed_kept + gravity(@puppet.plate),
+    spin: now.turn.times(before.turn.inverse()).to_rotation_vector() * speed_kept,
+  }
+}
+
+// Makes the move that comes closest to the urges, and returns its changes to the unknowns.
+fn Motion.advance(edit self, plate: Plate, urges: [Urge], take guess: List<F64>) -> List<F64> {
+  claim @puppet.plate == plate and @puppet.rig == old @puppet.rig
+
+  links = Linkage(@puppet, @figure)
+  var problem = Problem(unknown_count)
+  for i, weight in weights {
+    center = frame_of(@figure, weight.link).transform_point(weight.center)
+    inertia = weight.mass * weight.spread * weight.spread
+    for axis in axes {
+      problem.near(links.travel(weight.link, center, axis), urges[i].move.dot(axis), weight.mass)
+      problem.near(links.turning(weight.link, axis), urges[i].spin.dot(axis), inertia)
+    }
+  }
+
+  add_tethers(edit problem, @puppet, plate, @figure, links)
+  add_contacts(edit problem, @figure, links)
+
+  changes = problem.solve(guess)
+  @puppet = Puppet(@puppet.rig, plate, moved_joints(@puppet, changes))
+  @figure = Figure(@puppet, moved_body(@figure.body, changes))
+  changes
+}
+
+fn frame_of(figure: Figure, link: Link) -> Frame {
+  if link is :bead(bead) { figure.beads[bead] } else { figure.body }
+}
+
+// No hand is quite level, and it tips a little further toward the thumb.
+fn gravity(plate: Plate) -> Vector {
+  vector(to_mm(plate.pitch) / 100.0, -1.0, 0.03 + to_mm(plate.roll) / 50.0) * fall
+}

@@ -1,0 +1,74 @@
+import ../rules/beads { Limb, Shape, legs }
+import ../rules/plate { Peg, Press }
+import ../rules/rig { classic }
+
+type Steps = Int where 1 <= it <= 60
+
+fn hold(edit motion: Motion, plate: Plate, steps: Int = steps_per_second) {
+  for _ in 0..steps {
+    motion.step(plate)
+    expect_in_one_piece(motion.figure)
+  }
+}
+
+fn expect_in_one_piece(figure: Figure) {
+  expect figure.hip_strain() <= 1.0
+  for bead in 0..bead_count {
+    seat = figure.seat(bead)
+    expect (figure.center(bead) - seat.at).dot(seat.turn.rotate(up)) > 0.0
+    expect contacts.from_base(figure.center(bead)).0 > 0.0
+  }
+}
+
+fn pressed(peg: Peg, rig: Rig = classic) -> Figure {
+  var motion = Motion(rig)
+  hold(edit motion, Press.on(peg).plate())
+  motion.figure
+}
+
+test "left alone, the dog stands still" {
+  var motion = Motion(classic)
+  hold(edit motion, Plate {})
+  expect (motion.figure.body.at - anatomy.standing_body.at).length() < 0.01
+}
+
+test "the center drops the whole dog" {
+  figure = pressed(:center)
+  expect figure.body.at.y < 22.0 and figure.center(head).y < 35.0
+}
+
+test "the front drops the shoulders and the back drops the rump" {
+  (bow, sit) = (pressed(:front), pressed(:back))
+  expect bow.hip(:left_fore).y < 15.0 and bow.hip(:left_hind).y > 44.0
+  expect sit.hip(:left_hind).y < 15.0 and sit.hip(:left_fore).y > 44.0
+}
+
+test "legs of drums hold the body up where legs of diamonds let it fall" {
+  var drums = classic, diamonds = classic
+  for leg in legs {
+    drums.swap_all(leg, :drum)
+    diamonds.swap_all(leg, :diamond)
+  }
+
+  expect pressed(:center, rig: drums).body.at.y > 40.0
+  expect pressed(:center, rig: diamonds).body.at.y < 22.0
+}
+
+test "any dog survives any handling, and springs upright" (rig: Rig, presses: [(Press, Steps); 3]) {
+  set_time_limit(120s)
+  var motion = Motion(rig)
+  for press in presses { hold(edit motion, press.0.plate(), steps: press.1) }
+
+  hold(edit motion, Plate {}, steps: 70)
+  expect motion.puppet.joints.all(joint => joint.gap == 0)
+  expect (motion.figure.crown(head) - Motion(rig).figure.crown(head)).length() < 0.1
+}
+
+test "odd legs that lock against each other are jerked free" {
+  var rig = classic
+  rig.swap_all(:left_fore, :diamond)
+  rig.swap_all(:right_hind, :drum)
+  var motion = Motion(rig)
+  hold(edit motion, Press.on(:center).plate(), steps: 70)
+  hold(edit motion, Press.on(:back).plate())
+}
