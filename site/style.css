@@ -1,6 +1,11 @@
 @import "stet/look";
 
-/* The build works out the page's colors from this one. `stet doc PAGE-PARTS.look` has the other settings, and the classes. */
-@palette { color: #2a5bd7 }
+@palette { color: #b5372a; gray: warm }
 
-#toy { width: 900px; background: #1f4a48; }
+/* Each string has its own color, wherever it's shown. */
+.string-left_fore { --string: #f2b705; }
+.string-right_fore { --string: #f0483c; }
+.string-left_hind { --string: #2fbf71; }
+.string-right_hind { --string: #3d9bff; }
+.string-neck { --string: #a86bff; }
+.string-tail { --string: #ff6fb5; }

@@ -1,21 +1,26 @@
 import ./drawing/camera { Camera }
-import ./drawing/carving
 import ./drawing/picture
-import ./physics/anatomy
-import ./physics/figure { Figure }
-import ./rules/plate { Plate }
-import ./rules/puppet { Puppet, seated }
+import ./physics/motion { Motion }
 import ./rules/rig { classic }
+import ./views/base { Base }
 import ./views/dog { Dog, Varnishes }
 
 view Page() {
-  standing = Figure(Puppet(classic, Plate {}, seated), anatomy.standing_body)
+  standing = Motion(classic)
+  viewpoint = Camera(camera.first_turn)
 
   <main>
     <Varnishes/>
     <h1>"The Collapsing Collie"</h1>
-    <svg id="toy" viewBox="-110 -140 220 160" role="img" aria-label="A collie made of wooden beads">
-      <Dog layers={picture.layers(carving.carve(standing, classic), Camera(camera.first_turn))}/>
+    <svg
+      id="toy"
+      viewBox="-120 -130 240 210"
+      width="800"
+      role="img"
+      aria-label="A collie made of wooden beads"
+    >
+      <Base puppet={standing.puppet} figure={standing.figure} camera={viewpoint}/>
+      <Dog layers={picture.layers(standing.puppet, standing.figure, viewpoint)}/>
     </svg>
   </main>
 }

@@ -10,7 +10,7 @@ pub const squash = elevation.sin()
 pub const rise = elevation.cos()
 
 // The toy's turn when the page opens, which shows the dog's face and its right side.
-pub const first_turn = 0.45
+pub const first_turn = 0.38
 
 pub type Camera { across: Vector, down: Vector, pub readonly toward: Vector }
 
@@ -40,4 +40,4 @@ pub fn add_point(edit path: Text, x: F64, y: F64) {
   path.add("{if path.is_empty() { "M" } else { "L" }}{rounded(x)} {rounded(y)}")
 }
 
-fn rounded(x: F64) -> F64 { (x * 100.0 + 0.5).floor() / 100.0 }
+pub fn rounded(x: F64) -> F64 { (x * 100.0 + 0.5).floor() / 100.0 }

@@ -65,4 +65,4 @@ pub fn rim(rig: Rig, bead: Bead) -> F64 {
 
 // The base is a drum, which stands on the table.
 pub const base_radius = 56.0
-pub const base_height = 50.0
+pub const base_height = 58.0

@@ -11,8 +11,14 @@
 .tone { stop-color: var(--tone); }
 .shade { stop-color: var(--shade); }
 
+.behind-base { clip-path: url(#around-base); }
 .outline { stroke: var(--shade); stroke-width: 0.3; stroke-linejoin: round; }
 
 /* The paint has worn off the rims. */
 .rim { fill: #e2be86; stroke: #a87c43; stroke-width: 0.2; }
 .hole { fill: #38220f; }
+
+.thread { stroke: var(--string); stroke-width: 1.3; stroke-linecap: round; }
+
+/* These two share a leg with another string, which shows on either side of them. */
+.thread.string-neck, .thread.string-tail { stroke-width: 0.9; }

@@ -24,7 +24,14 @@ pub view Varnishes() {
 }
 
 pub view Dog(layers: [Layer]) {
-  for layer in layers { <WoodenPart wood={layer.wood} data-part={layer.id}/> }
+  for layer in layers {
+    <g class.behind-base={layer.is_behind_base}>
+      match layer.stuff {
+        :wood(wood) => <WoodenPart wood={wood} data-part={layer.id}/>
+        :thread(string, path) => <path class="thread string-{string.name}" d={path}/>
+      }
+    </g>
+  }
 }
 
 pub view WoodenPart(wood: Wood, ...g) {
