@@ -1,6 +1,7 @@
 @import "stet/look";
 
 @palette { color: #b5372a; gray: warm }
+:root { --font-heading: "Iowan Old Style", "Palatino Linotype", Georgia, serif; }
 
 /* Each string has its own color, wherever it's shown. */
 .string-left_fore { --string: #f2b705; }

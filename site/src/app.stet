@@ -1,26 +1,15 @@
-import ./drawing/camera { Camera }
-import ./drawing/picture
-import ./physics/motion { Motion }
-import ./rules/rig { classic }
-import ./views/base { Base }
-import ./views/dog { Dog, Varnishes }
+import ./views/dog { Varnishes }
+import ./views/stage { Stage }
 
 view Page() {
-  standing = Motion(classic)
-  viewpoint = Camera(camera.first_turn)
-
   <main>
     <Varnishes/>
-    <h1>"The Collapsing Collie"</h1>
-    <svg
-      id="toy"
-      viewBox="-120 -130 240 210"
-      width="800"
-      role="img"
-      aria-label="A collie made of wooden beads"
-    >
-      <Base puppet={standing.puppet} figure={standing.figure} camera={viewpoint}/>
-      <Dog layers={picture.layers(standing.puppet, standing.figure, viewpoint)}/>
-    </svg>
+    <section class="stage">
+      <hgroup>
+        <h1>"The Collapsing Collie"</h1>
+        <p>"Press and hold the base. Drag the dog to turn it."</p>
+      </hgroup>
+      <Stage/>
+    </section>
   </main>
 }

@@ -11,7 +11,7 @@ import ./camera { Camera, rise, squash }
 pub const lid_thickness = 9.0
 pub const foot_thickness = 6.0
 
-const peg_ring = 33.0
+pub const peg_ring = 33.0
 const plate_radius = 40.0
 const plate_level = 7.0 - base_height
 

@@ -51,6 +51,8 @@ pub type Motion {
   pub readonly earlier: Figure,
   // The solver's last answer, which is a good guess at its next.
   changes: List<F64>,
+  // How many steps ago the plate last moved.
+  pub readonly steps_held: Int = steps_per_second,
 }
 
 pub fn Motion.new(rig: Rig) -> Motion {
@@ -59,12 +61,18 @@ pub fn Motion.new(rig: Rig) -> Motion {
   Motion { puppet, figure, earlier: figure, changes: no_changes }
 }
 
+// A heap can go on creeping for ever, so it's taken to have settled after a few seconds.
+pub fn Motion.is_settled(self) -> Bool {
+  @steps_held >= steps_per_second * (if @puppet.plate == Plate {} { 1 } else { 5 })
+}
+
 // Moves the plate a step toward `goal`, and lets the dog follow.
 pub fn Motion.step(edit self, goal: Plate) {
   // The dog has no say in where the plate goes, or in how it's threaded.
   claim @puppet.plate == (old @puppet.plate).toward(goal) and @puppet.rig == old @puppet.rig
 
   plate = @puppet.plate.toward(goal)
+  @steps_held = if plate == @puppet.plate { @steps_held + 1 } else { 0 }
   urges = weights.map(weight => @urge(weight))
   @earlier = @figure
   @changes = @advance(plate, urges, copy @changes)

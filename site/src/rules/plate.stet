@@ -60,6 +60,19 @@ pub fn Press.on(peg: Peg, force: Percent = 100) -> Press {
   Press { forward: peg.forward, rightward: peg.rightward, force }
 }
 
+// A full press at a point, where the ring of pegs has a radius of 1. Anywhere outside that ring is
+// as good as the nearest point on it.
+pub fn Press.at(forward: F64, rightward: F64) -> Press {
+  scale = 100.0 / max(1.0, forward.hypot(rightward))
+  Press {
+    forward: (forward * scale).round().to_int_clamped(-100, 100),
+    rightward: (rightward * scale).round().to_int_clamped(-100, 100),
+  }
+}
+
+expect Press.at(0.5, -0.25) == Press { forward: 50, rightward: -25 }
+expect Press.at(-3.0, 4.0) == Press { forward: -60, rightward: 80 }
+
 // Where the plate comes to rest under this press. Toward an edge, it sinks less and tilts more.
 pub fn Press.plate(self) -> Plate {
   off_center = min(100, (@forward * @forward + @rightward * @rightward) / 100)

@@ -1,0 +1,30 @@
+// The toy on the table, which moves until it has settled.
+import ../physics/motion { Motion, steps_per_second }
+import ../rules/plate { Plate }
+import ../rules/rig { classic }
+import ./hand
+
+const step_ms = 1000.0 / F64(steps_per_second)
+
+// After a longer wait for a frame, the toy slows down rather than fall further behind.
+const longest_frame_ms = 34.0
+
+pub var dog = Motion(classic)
+
+live goal = hand.press?.plate() else Plate {}
+
+task move {
+  run while @dog.puppet.plate != @goal or not @dog.is_settled()
+
+  var last_frame = await Window.next_frame()
+  var owed = step_ms / 2.0
+  loop {
+    now = await Window.next_frame()
+    owed += min(now - last_frame, longest_frame_ms)
+    last_frame = now
+    while owed >= step_ms {
+      owed -= step_ms
+      @dog.step(@goal)
+    }
+  }
+}
