@@ -6,13 +6,7 @@ import ../rules/beads { Leg, bead_count, head, legs }
 import ../rules/rig { Rig }
 import ./lathe { Profile, Turning }
 
-pub table Paint | fill: Literal {
-  sable         | "url(#varnish-sable)"
-  cream         | "url(#varnish-cream)"
-  umber         | "url(#varnish-umber)"
-  black         | "url(#varnish-black)"
-  pink          | "url(#varnish-pink)"
-}
+pub type Paint = sable | cream | umber | black | pink
 
 // `prominence` draws a part as if it were that much nearer, for one that's set into another.
 pub data Part { turning: Turning, paint: Paint, prominence: F64 = 0.0 }

@@ -6,7 +6,7 @@ import ../rules/beads { Shape }
 import ./camera { Camera, add_point }
 
 const ring_count = 21
-const outline_points = 40
+const outline_points = 32
 
 // `height` is a share of the part's length, and `width` is a share of its radius.
 data Ring { height: F64, width: F64 }

@@ -16,19 +16,25 @@ pub fn add_sums(take a: List<Term>, b: [Term]) -> List<Term> {
   a
 }
 
-// Only the lower triangle is used. Row r is all zeros before the column `starts[r]`, and skipping
+// Only the lower triangle is kept. Row r is all zeros before the column `starts[r]`, and skipping
 // those saves most of the work, since one leg has little to do with another.
 pub type Matrix { size: Int, cells: List<F64>, starts: List<Int> }
 
 pub fn Matrix.new(size: Size) -> Matrix {
-  Matrix { size, cells: List.filled(size * size, 0.0), starts: List.filled_by(size, row => row) }
+  Matrix {
+    size,
+    cells: List.filled(row_start(size), 0.0),
+    starts: List.filled_by(size, row => row),
+  }
 }
+
+fn row_start(row: Int) -> Int { (row * (row + 1)) >> 1 }
 
 // Adds the matrix of the square of a sum.
 pub fn Matrix.add_square(edit self, terms: [Term], weight: F64) {
   for i, row in terms {
     @starts[row.unknown] = min(@starts[row.unknown], terms[0].unknown)
-    (at, scale) = (row.unknown * @size, weight * row.factor)
+    (at, scale) = (row_start(row.unknown), weight * row.factor)
     for j in 0..=i { @cells[at + terms[j].unknown] += scale * terms[j].factor }
   }
 }
@@ -37,7 +43,7 @@ pub fn Matrix.add_square(edit self, terms: [Term], weight: F64) {
 pub fn Matrix.between(self, a: [F64], b: [F64]) -> F64 {
   var sum = 0.0
   for row in 0..@size {
-    at = row * @size
+    at = row_start(row)
     sum += @cells[at + row] * a[row] * b[row]
     for k in @starts[row]..row { sum += @cells[at + k] * (a[row] * b[k] + a[k] * b[row]) }
   }
@@ -49,13 +55,13 @@ pub fn Matrix.between(self, a: [F64], b: [F64]) -> F64 {
 pub fn Matrix.solve(take self, take right: List<F64>) -> List<F64> {
   @factor()
   for row in 0..@size {
-    at = row * @size
+    at = row_start(row)
     for k in @starts[row]..row { right[row] -= @cells[at + k] * right[k] }
     right[row] /= @cells[at + row]
   }
 
   for row in reverse 0..@size {
-    at = row * @size
+    at = row_start(row)
     right[row] /= @cells[at + row]
     for k in @starts[row]..row { right[k] -= @cells[at + k] * right[row] }
   }
@@ -66,9 +72,9 @@ pub fn Matrix.solve(take self, take right: List<F64>) -> List<F64> {
 // Replaces the matrix with its Cholesky factor.
 fn Matrix.factor(edit self) {
   for row in 0..@size {
-    at = row * @size
+    at = row_start(row)
     for column in @starts[row]..=row {
-      other = column * @size
+      other = row_start(column)
       var rest = @cells[at + column]
       for k in max(@starts[row], @starts[column])..column {
         rest -= @cells[at + k] * @cells[other + k]

@@ -11,6 +11,12 @@
 .tone { stop-color: var(--tone); }
 .shade { stop-color: var(--shade); }
 
+g.sable { fill: url(#varnish-sable); }
+g.cream { fill: url(#varnish-cream); }
+g.umber { fill: url(#varnish-umber); }
+g.black { fill: url(#varnish-black); }
+g.pink { fill: url(#varnish-pink); }
+
 .behind-base { clip-path: url(#around-base); }
 .outline { stroke: var(--shade); stroke-width: 0.3; stroke-linejoin: round; }
 

@@ -36,7 +36,7 @@ pub view Dog(layers: [Layer]) {
 
 pub view WoodenPart(wood: Wood, ...g) {
   <g class={wood.paint.name} ...>
-    <path class="outline" d={wood.outline} fill={wood.paint.fill}/>
+    <path class="outline" d={wood.outline}/>
     if not wood.rim.is_empty() {
       <path class="rim" d={wood.rim}/>
       <path class="hole" d={wood.hole}/>
