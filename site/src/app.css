@@ -1,4 +1,14 @@
-main { display: grid; height: 100dvh; }
+main { display: grid; grid-template-columns: minmax(0, 1fr) min(31rem, 55%); height: 100dvh; }
+
+aside {
+  display: grid;
+  grid-template-columns: minmax(0, 1fr);
+  align-content: start;
+  gap: 0.75rem;
+  padding: 1.25rem 1.5rem;
+  overflow-y: auto;
+  background: var(--paper);
+}
 
 .stage {
   position: relative;
@@ -12,3 +22,16 @@ main { display: grid; height: 100dvh; }
 hgroup { position: absolute; z-index: 1; top: 1.5rem; left: 1.75rem; width: 13rem; pointer-events: none; }
 h1 { margin: 0; font-size: 2.3rem; line-height: 1.02; }
 hgroup p { margin-top: 0.7rem; color: #cfe3dc; }
+
+/* On a phone, the toy stays in sight while the controls scroll beneath it. */
+@media (max-aspect-ratio: 1/1) {
+  main { grid-template: 50% minmax(0, 1fr) / minmax(0, 1fr); }
+  aside { padding: 1rem max(1rem, 50% - 16rem); }
+}
+
+@media (max-width: 68rem) {
+  .stage { display: grid; grid-template-rows: auto minmax(0, 1fr); }
+  hgroup { position: static; width: auto; margin: 0; padding: 0.6rem 0.5rem 0; text-align: center; }
+  h1 { font-size: 1.45rem; }
+  hgroup p { margin: 0.1rem 0 0; font-size: 0.8125rem; }
+}

@@ -1,3 +1,4 @@
+import ./views/controls { Controls }
 import ./views/dog { Varnishes }
 import ./views/stage { Stage }
 
@@ -11,5 +12,6 @@ view Page() {
       </hgroup>
       <Stage/>
     </section>
+    <aside><Controls/></aside>
   </main>
 }

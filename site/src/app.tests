@@ -1,27 +1,7 @@
 import test_tabs { BrowserTab, css, open_tab, wait }
+import ./helpers { all_taut, chest, head, height, is_standing, rump, slacks, tail_tip }
 
 with test_tabs
-
-// These are the numbers of some of the drawing's parts.
-const head = 19
-const tail_tip = 24
-const chest = 25
-const rump = 27
-
-// How far above the middle of the lid a part's top is drawn, in millimeters.
-fn height(tab: BrowserTab, part: Int) -> F64 {
-  path = tab.attribute(css("#toy [data-part='{part}'] .outline"), "d") else panic("not drawn")
-  var top = F64.min_value()
-  for point in path[1..path.size - 1].split('L') {
-    top = max(top, -(point.cut(' ').1?.to_float() else panic("no y")))
-  }
-
-  top
-}
-
-fn is_standing(tab: BrowserTab) -> Bool {
-  height(tab, head) > 95.0 and height(tab, rump) > 64.0 and height(tab, tail_tip) > 95.0
-}
 
 // `across` goes from 0 at the base's left edge to 1 at its right.
 fn press_base(tab: BrowserTab, across: F64) {
@@ -60,4 +40,68 @@ test "the end that's pressed is the end that drops, whichever way the toy is tur
   tab.pointer_up()
   press_base(tab, 0.9)
   expect height(tab, chest) > 50.0 and height(tab, rump) < 42.0
+}
+
+test "the gauges show the slack that each key gives" {
+  tab = open_tab("/")
+  expect slacks(tab) == all_taut
+  tab.key_down("right")
+  wait(700ms)
+  expect slacks(tab) == "16.7 mm, 16.7 mm, taut, taut, 20.6 mm, taut"
+  expect tab.attribute(css(".gauge.string-neck .slack"), "width") == "20.6"
+  expect tab.count(css("#toy .thread.string-left_fore")) > 0
+  expect tab.count(css("#toy .thread.string-left_hind")) == 0
+
+  tab.key_down("down")
+  wait(700ms)
+  expect slacks(tab) == "7.6 mm, 20.5 mm, taut, 7.6 mm, 16.8 mm, taut"
+
+  // The tail's string runs through the right hind leg, and keeps it from using its own slack.
+  expect tab.attribute(css(".gauge.string-right_hind .taken"), "width") == "0"
+}
+
+test "a light press at the back only drops the tail" {
+  tab = open_tab("/")
+  tab.type("How hard to press", "15")
+  tab.focus(css("#pad"))
+  tab.key_down("left")
+  wait(800ms)
+  expect slacks(tab) == "taut, taut, 2.5 mm, 2.5 mm, taut, 3.1 mm"
+  expect tab.attribute(css(".gauge.string-tail .taken"), "width") == "3.1"
+  expect height(tab, tail_tip) < 80.0 and height(tab, rump) > 60.0 and height(tab, head) > 95.0
+}
+
+test "a key that's still down when the focus moves on lets go of the plate" {
+  tab = open_tab("/")
+  tab.key_down("space")
+  wait(300ms)
+  expect not is_standing(tab)
+  tab.press("tab")
+  wait(700ms)
+  expect is_standing(tab) and slacks(tab) == all_taut
+}
+
+test "the latch keeps the dog down until it's switched off" {
+  tab = open_tab("/")
+  tab.click("Stay down")
+  tab.press_in(css("#pad"), "space")
+  wait(700ms)
+  expect slacks(tab) == "20.0 mm, 20.0 mm, 20.0 mm, 20.0 mm, 20.0 mm, 20.0 mm"
+  tab.click("Stay down")
+  wait(700ms)
+  expect is_standing(tab)
+}
+
+test "a second finger takes over the plate, and an interrupted touch lets go" {
+  set_time_limit(120s)
+  tab = open_tab("/")
+  tab.finger_down(css("#pad svg"), 0.0, 0.0)
+  tab.finger_down(css("#pad svg"), 50.0, 0.0, finger: 2)
+  tab.finger_up()
+  tab.finger_move(css("#pad svg"), -120.0, 0.0, finger: 2)
+  wait(700ms)
+  expect slacks(tab) == "taut, taut, 16.7 mm, 16.7 mm, taut, 20.6 mm"
+  tab.cancel_touch()
+  wait(700ms)
+  expect slacks(tab) == all_taut
 }

@@ -1,25 +1,81 @@
 // What the person's hand is doing with the toy.
 import ../drawing/camera { first_turn }
-import ../rules/plate { Press }
+import ../rules/plate { Percent, Press }
 
-// A pointer on the plate. If there are two, the later one takes over.
-data Touch { pointer: Int, spot: Press }
+// The keys that press the plate. Several at once press between their places.
+table Key | code: Str | forward: F64 | rightward: F64 {
+  space | " " | 0.0 | 0.0
+  right | "ArrowRight" | 1.5 | 0.0
+  left | "ArrowLeft" | -1.5 | 0.0
+  down | "ArrowDown" | 0.0 | 1.5
+  up | "ArrowUp" | 0.0 | -1.5
+}
 
-var touch: Touch? = none
+// The pointer that's on the plate. If there are two, the later one takes over.
+var pointer: Int? = none
+var keys: List<Key> = []
+var spot: Press? = none
+
+pub var force: Percent = 100
+
+// While the latch is on, the plate stays where it was last pressed.
+pub var is_latched = false
 
 // How far the toy is turned, in radians.
 pub var turn = first_turn
 
-pub live press: Press? = @touch?.spot
+pub live press: Press? = @spot.map(it => Press { ..it, force: @force })
 
-pub fn put_down(pointer: Int, spot: Press) { @touch = Touch { pointer, spot } }
-
-pub fn slide(pointer: Int, spot: Press) {
-  if @touch?.pointer == pointer { put_down(pointer, spot) }
+pub fn put_down(id: Int, at: Press) {
+  @pointer = id
+  @spot = at
 }
 
-pub fn lift(pointer: Int) {
-  if @touch?.pointer == pointer { @touch = none }
+pub fn slide(id: Int, to: Press) {
+  if @pointer == id { @spot = to }
+}
+
+pub fn lift(id: Int) {
+  if @pointer != id { return }
+  @pointer = none
+  follow_keys()
+}
+
+pub fn key_down(event: KeyEvent) {
+  key = Key.all.first_where(it => it.code == event.key) else return
+  if event.alt or event.ctrl or event.meta { return }
+  event.prevent_default()
+  if not @keys.has(key) { @keys.push(key) }
+  follow_keys()
+}
+
+pub fn key_up(event: KeyEvent) {
+  @keys.retain(key => key.code != event.key)
+
+  // Two keys never come up together, and the latch should keep the place between them.
+  if not @is_latched { follow_keys() }
+}
+
+pub fn drop_keys() {
+  @keys = []
+  follow_keys()
+}
+
+fn follow_keys() {
+  if @pointer is not none { return }
+  if not @keys.is_empty() {
+    count = F64(@keys.size)
+    @spot = Press.at(@keys.sum(key => key.forward) / count, @keys.sum(key => key.rightward) / count)
+  } else if not @is_latched {
+    @spot = none
+  }
+}
+
+pub fn set_force(percent: Percent) { @force = percent }
+
+pub fn set_latch(is_on: Bool) {
+  @is_latched = is_on
+  follow_keys()
 }
 
 pub fn turn_by(angle: F64) { @turn += angle }
@@ -28,6 +84,7 @@ pub fn turn_by(angle: F64) { @turn += angle }
 task let_go_on_leaving {
   loop {
     await Window.wait_for(["blur"])
-    @touch = none
+    @pointer = none
+    drop_keys()
   }
 }

@@ -11,7 +11,10 @@ const longest_frame_ms = 34.0
 
 pub var dog = Motion(classic)
 
-live goal = hand.press?.plate() else Plate {}
+pub live rig = classic
+pub live press = hand.press
+
+live goal = @press?.plate() else Plate {}
 
 task move {
   run while @dog.puppet.plate != @goal or not @dog.is_settled()

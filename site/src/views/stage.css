@@ -1,6 +1,5 @@
 #toy {
-  position: absolute;
-  inset: 0;
+  display: block;
   width: 100%;
   height: 100%;
   cursor: grab;

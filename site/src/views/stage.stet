@@ -22,7 +22,11 @@ pub view Stage() {
     aria-label="A collie made of wooden beads"
     on.pointerdown={if event.button == 0 { @turning_pointer = event.id }}
     on.pointermove={if @turning_pointer == event.id { hand.turn_by(-event.dx * radians_per_pixel) }}
-    on.pointerup={@turning_pointer = none}
+    on.pointerup={
+      @turning_pointer = none
+      // Handling the toy shouldn't take the keyboard away from the plate.
+      if not event.touch { Window.focus("pad") }
+    }
     on.pointercancel={@turning_pointer = none}
   >
     <Table/>

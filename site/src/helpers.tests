@@ -1,0 +1,28 @@
+// Reads the page back, for the page tests.
+import test_tabs { BrowserTab, css }
+
+// These are the numbers of some of the drawing's parts.
+pub const head = 19
+pub const tail_tip = 24
+pub const chest = 25
+pub const rump = 27
+
+// How far above the middle of the lid a part's top is drawn, in millimeters.
+pub fn height(tab: BrowserTab, part: Int) -> F64 {
+  path = tab.attribute(css("#toy [data-part='{part}'] .outline"), "d") else panic("not drawn")
+  var top = F64.min_value()
+  for point in path[1..path.size - 1].split('L') {
+    top = max(top, -(point.cut(' ').1?.to_float() else panic("no y")))
+  }
+
+  top
+}
+
+pub fn is_standing(tab: BrowserTab) -> Bool {
+  height(tab, head) > 95.0 and height(tab, rump) > 64.0 and height(tab, tail_tip) > 95.0
+}
+
+// The gauges are for the left and right foreleg, the left and right hind leg, the neck and the tail.
+pub fn slacks(tab: BrowserTab) -> Text { tab.texts(css(".gauge .amount")).join(", ") }
+
+pub const all_taut = "taut, taut, taut, taut, taut, taut"
