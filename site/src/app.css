@@ -23,6 +23,10 @@ hgroup { position: absolute; z-index: 1; top: 1.5rem; left: 1.75rem; width: 13re
 h1 { margin: 0; font-size: 2.3rem; line-height: 1.02; }
 hgroup p { margin-top: 0.7rem; color: #cfe3dc; }
 
+.corner { position: absolute; right: 0.75rem; bottom: 0.75rem; display: grid; gap: 0.4rem; }
+.corner button { border: 0; border-radius: 50%; color: inherit; background: rgb(40 20 5 / 0.55); }
+.corner button:hover { background: rgb(40 20 5 / 0.8); }
+
 /* On a phone, the toy stays in sight while the controls scroll beneath it. */
 @media (max-aspect-ratio: 1/1) {
   main { grid-template: 50% minmax(0, 1fr) / minmax(0, 1fr); }

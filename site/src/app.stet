@@ -1,9 +1,14 @@
+import icons { Icon }
+import math { tau }
+import widgets/tooltips
+import ./state/hand
+import ./state/sound
 import ./views/controls { Controls }
 import ./views/dog { Varnishes }
 import ./views/stage { Stage }
 
 view Page() {
-  <main>
+  <main on.pointerup={sound.allow()} on.keydown={sound.allow()}>
     <Varnishes/>
     <section class="stage">
       <hgroup>
@@ -11,7 +16,27 @@ view Page() {
         <p>"Press and hold the base. Drag the dog to turn it."</p>
       </hgroup>
       <Stage/>
+      <div class="corner">
+        <button
+          class="icon"
+          aria-label="Turn the toy"
+          data-tip="Turn the toy"
+          on.click={hand.turn_by(tau / 8.0)}
+        >
+          <Icon name={icons.rotate_cw}/>
+        </button>
+        <button
+          class="icon"
+          aria-label="Sound"
+          data-tip="Sound"
+          aria-pressed={sound.is_on}
+          on.click={sound.toggle()}
+        >
+          <Icon name={if sound.is_on { icons.volume_2 } else { icons.volume_x }}/>
+        </button>
+      </div>
     </section>
     <aside><Controls/></aside>
+    <tooltips.Tooltips/>
   </main>
 }

@@ -1,5 +1,5 @@
-import test_tabs { BrowserTab, css, open_tab, wait }
-import ./helpers { all_taut, chest, head, height, is_standing, rump, slacks, tail_tip }
+import test_tabs { BrowserTab, becomes_true, css, open_tab, wait }
+import ./helpers { all_taut, chest, head, height, is_standing, open_muted, rump, slacks, tail_tip }
 
 with test_tabs
 
@@ -12,12 +12,12 @@ fn press_base(tab: BrowserTab, across: F64) {
 }
 
 test "the collie is drawn with a hole in each of its 24 plain beads" {
-  expect open_tab("/").count(css("#toy .hole")) == 24
+  expect open_muted().count(css("#toy .hole")) == 24
 }
 
 test "pressing the base drops the dog, and letting go stands it up" {
   set_time_limit(120s)
-  tab = open_tab("/")
+  tab = open_muted()
   expect is_standing(tab) and tab.count(css("#toy .thread")) == 0
   press_base(tab, 0.5)
   expect height(tab, chest) < 42.0 and height(tab, rump) < 42.0 and height(tab, head) < 50.0
@@ -29,7 +29,7 @@ test "pressing the base drops the dog, and letting go stands it up" {
 
 test "the end that's pressed is the end that drops, whichever way the toy is turned" {
   set_time_limit(120s)
-  tab = open_tab("/")
+  tab = open_muted()
   press_base(tab, 0.9)
   expect height(tab, chest) < 42.0 and height(tab, rump) > 50.0
   tab.pointer_up()
@@ -43,7 +43,7 @@ test "the end that's pressed is the end that drops, whichever way the toy is tur
 }
 
 test "the gauges show the slack that each key gives" {
-  tab = open_tab("/")
+  tab = open_muted()
   expect slacks(tab) == all_taut
   tab.key_down("right")
   wait(700ms)
@@ -61,7 +61,7 @@ test "the gauges show the slack that each key gives" {
 }
 
 test "a light press at the back only drops the tail" {
-  tab = open_tab("/")
+  tab = open_muted()
   tab.type("How hard to press", "15")
   tab.focus(css("#pad"))
   tab.key_down("left")
@@ -72,7 +72,7 @@ test "a light press at the back only drops the tail" {
 }
 
 test "a key that's still down when the focus moves on lets go of the plate" {
-  tab = open_tab("/")
+  tab = open_muted()
   tab.key_down("space")
   wait(300ms)
   expect not is_standing(tab)
@@ -82,7 +82,7 @@ test "a key that's still down when the focus moves on lets go of the plate" {
 }
 
 test "the latch keeps the dog down until it's switched off" {
-  tab = open_tab("/")
+  tab = open_muted()
   tab.click("Stay down")
   tab.press_in(css("#pad"), "space")
   wait(700ms)
@@ -94,7 +94,7 @@ test "the latch keeps the dog down until it's switched off" {
 
 test "a second finger takes over the plate, and an interrupted touch lets go" {
   set_time_limit(120s)
-  tab = open_tab("/")
+  tab = open_muted()
   tab.finger_down(css("#pad svg"), 0.0, 0.0)
   tab.finger_down(css("#pad svg"), 50.0, 0.0, finger: 2)
   tab.finger_up()
@@ -104,4 +104,24 @@ test "a second finger takes over the plate, and an interrupted touch lets go" {
   tab.cancel_touch()
   wait(700ms)
   expect slacks(tab) == all_taut
+}
+
+test "beads are seen to click home as the tension returns" {
+  set_time_limit(120s)
+  tab = open_tab("/")
+  tab.key_down("space")
+  wait(500ms)
+  tab.key_up("space")
+  expect becomes_true(1s, () => tab.count(css("#toy .click")) > 5)
+  wait(1s)
+  expect tab.count(css("#toy .click")) == 0
+}
+
+test "the sound stays off after a reload" {
+  set_time_limit(120s)
+  tab = open_tab("/")
+  expect tab.attribute("Sound", "aria-pressed") == "true"
+  tab.click("Sound")
+  tab.reload()
+  expect tab.attribute("Sound", "aria-pressed") == "false"
 }

@@ -1,5 +1,13 @@
 // Reads the page back, for the page tests.
-import test_tabs { BrowserTab, css }
+import test_tabs { BrowserTab, css, open_blank_tab }
+
+// The simulated browser has no sound, and is much quicker than Chromium.
+pub fn open_muted(address: Str = "/") -> BrowserTab {
+  tab = open_blank_tab()
+  tab.store(:local, "sound", "false")
+  tab.visit(address)
+  tab
+}
 
 // These are the numbers of some of the drawing's parts.
 pub const head = 19
@@ -22,7 +30,8 @@ pub fn is_standing(tab: BrowserTab) -> Bool {
   height(tab, head) > 95.0 and height(tab, rump) > 64.0 and height(tab, tail_tip) > 95.0
 }
 
-// The gauges are for the left and right foreleg, the left and right hind leg, the neck and the tail.
+// The gauges are for the left and right foreleg, the left and right hind leg, the neck and the
+// tail.
 pub fn slacks(tab: BrowserTab) -> Text { tab.texts(css(".gauge .amount")).join(", ") }
 
 pub const all_taut = "taut, taut, taut, taut, taut, taut"

@@ -2,7 +2,8 @@
 import ../physics/contacts
 import ../physics/figure { Figure }
 import ../physics/geometry { Vector, vector }
-import ../rules/beads { Limb, bead_count }
+import ../physics/motion { Motion }
+import ../rules/beads { Bead, Limb, bead_count }
 import ../rules/length { mm }
 import ../rules/puppet { Puppet }
 import ./camera { Camera, rounded, squash }
@@ -26,9 +27,9 @@ pub type Stuff = wood(Wood) | thread(string: Limb, path: Text)
 pub data Layer { key id: Int, nearness: F64, stuff: Stuff, is_behind_base: Bool }
 
 // Returns the furthest layer first.
-pub fn layers(puppet: Puppet, figure: Figure, camera: Camera) -> List<Layer> {
-  var all = threads(puppet, figure, camera)
-  for id, part in carve(figure, puppet.rig) {
+pub fn layers(dog: Motion, camera: Camera) -> List<Layer> {
+  var all = threads(dog.puppet, dog.figure, camera)
+  for id, part in carve(dog) {
     center = part.turning.center()
     all.push(Layer {
       id,
@@ -66,6 +67,23 @@ fn threads(puppet: Puppet, figure: Figure, camera: Camera) -> List<Layer> {
 fn is_behind_base(point: Vector, camera: Camera) -> Bool {
   level = point * vector(1.0, 0.0, 1.0)
   level.length() > anatomy.base_radius and level.dot(camera.toward) < 0.0
+}
+
+// A click, as a comic would draw it: short rays on both sides of the joint.
+pub fn click_marks(figure: Figure, bead: Bead, camera: Camera) -> Text {
+  joint = figure.beads[bead].at
+  along = (figure.crown(bead) - joint).normalize_or_zero()
+  across = along.cross(camera.toward).normalize_or_zero()
+  reach = anatomy.build(bead).radius
+  var path = ""
+  for side in [across, -across] {
+    for spread in [-0.4, 0.0, 0.4] {
+      ray = side + along * spread
+      path.add(camera.line([joint + ray * reach, joint + ray * (reach + 2.5)]))
+    }
+  }
+
+  path
 }
 
 // The dog's shadow at the level of the lid, from a lamp overhead.

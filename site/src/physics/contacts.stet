@@ -36,7 +36,7 @@ pub fn bumpers(figure: Figure) -> List<Bumper> {
     })
   }
 
-  face = figure.beads[head].times(anatomy.face)
+  face = figure.face()
   for muzzle in [vector(18.0, -3.5, 0.0), vector(29.0, -5.0, 0.0)] {
     all.push(Bumper { link: :bead(head), center: face.transform_point(muzzle), radius: 5.5 })
   }

@@ -1,6 +1,6 @@
 // Turns a puppet's joints into places. A bead has no position of its own: it's always put on the
 // end of the one before it, so it can't get out of order.
-import ../rules/beads { Bead, Leg, bead_count, legs, limb_of }
+import ../rules/beads { Bead, Leg, bead_count, head, legs, limb_of }
 import ../rules/length { to_mm }
 import ../rules/puppet { Joint, Puppet }
 import ./anatomy { build }
@@ -63,6 +63,8 @@ pub fn Figure.crown(self, bead: Bead) -> Vector { crown_of(@beads[bead], bead).a
 pub fn Figure.center(self, bead: Bead) -> Vector {
   @beads[bead].transform_point(up * (build(bead).length / 2.0))
 }
+
+pub fn Figure.face(self) -> Frame { @beads[head].times(anatomy.face) }
 
 pub fn Figure.hip(self, leg: Leg) -> Vector { @body.transform_point(anatomy.hip(leg)) }
 

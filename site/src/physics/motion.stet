@@ -51,6 +51,9 @@ pub type Motion {
   pub readonly earlier: Figure,
   // The solver's last answer, which is a good guess at its next.
   changes: List<F64>,
+  // How far the ears and the tongue are trailing behind the head. They weigh nothing.
+  pub readonly swing: Vector = zero,
+  swing_speed: Vector = zero,
   // How many steps ago the plate last moved.
   pub readonly steps_held: Int = steps_per_second,
 }
@@ -73,6 +76,7 @@ pub fn Motion.step(edit self, goal: Plate) {
 
   plate = @puppet.plate.toward(goal)
   @steps_held = if plate == @puppet.plate { @steps_held + 1 } else { 0 }
+  @swing_ears()
   urges = weights.map(weight => @urge(weight))
   @earlier = @figure
   @changes = @advance(plate, urges, copy @changes)
@@ -87,6 +91,13 @@ pub fn Motion.step(edit self, goal: Plate) {
   }
 
   if @figure.hip_strain() > max_strain { @jerk(0) }
+}
+
+// The ears are dragged by the head's motion, and spring back.
+fn Motion.swing_ears(edit self) {
+  drag = @earlier.face().at - @figure.face().at
+  @swing_speed = @swing_speed * 0.92 + (drag * 0.5 - @swing) * 0.05
+  @swing += @swing_speed
 }
 
 // The solver treats each swing as a straight line, so a fast one pulls the hips apart a little.

@@ -1,14 +1,15 @@
 // What the person's hand is doing with the toy.
 import ../drawing/camera { first_turn }
 import ../rules/plate { Percent, Press }
+import ./sound
 
 // The keys that press the plate. Several at once press between their places.
-table Key | code: Str | forward: F64 | rightward: F64 {
-  space | " " | 0.0 | 0.0
-  right | "ArrowRight" | 1.5 | 0.0
-  left | "ArrowLeft" | -1.5 | 0.0
-  down | "ArrowDown" | 0.0 | 1.5
-  up | "ArrowUp" | 0.0 | -1.5
+table Key | code: Str    | forward: F64 | rightward: F64 {
+  space   | " "          | 0.0          | 0.0
+  right   | "ArrowRight" | 1.5          | 0.0
+  left    | "ArrowLeft"  | -1.5         | 0.0
+  down    | "ArrowDown"  | 0.0          | 1.5
+  up      | "ArrowUp"    | 0.0          | -1.5
 }
 
 // The pointer that's on the plate. If there are two, the later one takes over.
@@ -27,6 +28,7 @@ pub var turn = first_turn
 pub live press: Press? = @spot.map(it => Press { ..it, force: @force })
 
 pub fn put_down(id: Int, at: Press) {
+  sound.allow()
   @pointer = id
   @spot = at
 }

@@ -1,15 +1,24 @@
 // The toy on the table, which moves until it has settled.
+import ../physics/clatter { Clatter }
 import ../physics/motion { Motion, steps_per_second }
+import ../rules/beads { Bead }
 import ../rules/plate { Plate }
 import ../rules/rig { classic }
 import ./hand
+import ./sound
 
 const step_ms = 1000.0 / F64(steps_per_second)
 
 // After a longer wait for a frame, the toy slows down rather than fall further behind.
 const longest_frame_ms = 34.0
 
+const click_shown_ms = 130.0
+
 pub var dog = Motion(classic)
+var clatter = Clatter()
+
+// The beads that have just clicked into their seats, and when.
+pub var clicks = Map<Bead, F64>()
 
 pub live rig = classic
 pub live press = hand.press
@@ -29,5 +38,18 @@ task move {
       owed -= step_ms
       @dog.step(@goal)
     }
+
+    make_noises(now)
   }
+}
+
+fn make_noises(now: F64) {
+  noises = @clatter.listen(@dog)
+  sound.play(noises)
+  @clicks.retain((_, time) => now - time < click_shown_ms)
+  for noise in noises {
+    if noise is :seated(bead) { @clicks[bead] = now }
+  }
+
+  if @dog.is_settled() { @clicks = Map() }
 }

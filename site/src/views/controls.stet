@@ -30,11 +30,24 @@ pub view Controls() {
     <div class="grip">
       <div class="force">
         <span>"How hard"</span>
-        <input type="range" aria-label="How hard to press" min="5" max="100" step="5" value={hand.force} on.input={hand.set_force(value)}/>
+        <input
+          type="range"
+          aria-label="How hard to press"
+          min="5"
+          max="100"
+          step="5"
+          value={hand.force}
+          on.input={hand.set_force(value)}
+        />
         <span class="amount">"{hand.force}%"</span>
       </div>
       <label>
-        <input type="checkbox" role="switch" checked={hand.is_latched} on.change={hand.set_latch(checked)}/>
+        <input
+          type="checkbox"
+          role="switch"
+          checked={hand.is_latched}
+          on.change={hand.set_latch(checked)}
+        />
         "Stay down"
       </label>
     </div>
@@ -48,6 +61,8 @@ view Gauge(string: Limb, slack: F64, taken: F64) {
       <rect class="slack" width={slack} height="1"/>
       <rect class="taken" width={taken} height="1"/>
     </svg>
-    <span class="amount">if slack == 0.0 { "taut" } else { "{slack.to_fixed(1)} mm" }</span>
+    <span class="amount">
+      if slack == 0.0 { "taut" } else { "{slack.to_fixed(1)} mm" }
+    </span>
   </li>
 }

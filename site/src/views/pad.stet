@@ -36,11 +36,17 @@ pub view Pad() {
 
 fn spot_under(event: PointerEvent) -> Press {
   scale = half_width / 100.0
-  Press.at((2.0 * event.x / event.width - 1.0) * scale, (2.0 * event.y / event.height - 1.0) * scale)
+  Press.at(
+    (2.0 * event.x / event.width - 1.0) * scale,
+    (2.0 * event.y / event.height - 1.0) * scale,
+  )
 }
 
 pub view PlateMap(rig: Rig, children: view()) {
-  <svg viewBox="{-half_width} {-half_width} {2.0 * half_width} {2.0 * half_width}" aria-hidden="true">
+  <svg
+    viewBox="{-half_width} {-half_width} {2.0 * half_width} {2.0 * half_width}"
+    aria-hidden="true"
+  >
     <circle class="plate" r="134"/>
     for radius in [34, 67, 100] { <circle class="groove" r={radius}/> }
     <Engraving/>
@@ -51,7 +57,12 @@ pub view PlateMap(rig: Rig, children: view()) {
         <circle class="peg" r="5"/>
         for i, string in strings key i {
           angle = tau * F64(i) / F64(strings.size)
-          <circle class="knot string-{string.name}" cx={spread * angle.cos()} cy={spread * angle.sin()} r="11"/>
+          <circle
+            class="knot string-{string.name}"
+            cx={spread * angle.cos()}
+            cy={spread * angle.sin()}
+            r="11"
+          />
         }
       </g>
     }
@@ -63,7 +74,10 @@ pub view PlateMap(rig: Rig, children: view()) {
 view Engraving() {
   <g class="engraving">
     <path stroke-width="30" d="M-28 0H16"/>
-    <path stroke-width="11" d="M-28 0l-9 28M-28 0l-9-28M16 0l9 28M16 0l9-28M-40 0q-16 0-26-10M48 0H70"/>
+    <path
+      stroke-width="11"
+      d="M-28 0l-9 28M-28 0l-9-28M16 0l9 28M16 0l9-28M-40 0q-16 0-26-10M48 0H70"
+    />
     <path stroke-width="24" d="M44 0h3"/>
     <path stroke-width="8" d="M44 0l-3 16M44 0l-3-16"/>
   </g>

@@ -2,7 +2,7 @@
 import ../drawing/camera { Camera }
 import ../drawing/picture
 import ../drawing/works
-import ../rules/plate { Press }
+import ../rules/plate { Plate, Press }
 import ../state/hand
 import ../state/toy
 import ./base { Base }
@@ -20,7 +20,9 @@ pub view Stage() {
     viewBox="-100 -124 200 208"
     role="img"
     aria-label="A collie made of wooden beads"
-    on.pointerdown={if event.button == 0 { @turning_pointer = event.id }}
+    on.pointerdown={
+      if event.button == 0 { @turning_pointer = event.id }
+    }
     on.pointermove={if @turning_pointer == event.id { hand.turn_by(-event.dx * radians_per_pixel) }}
     on.pointerup={
       @turning_pointer = none
@@ -30,12 +32,18 @@ pub view Stage() {
     on.pointercancel={@turning_pointer = none}
   >
     <Table/>
-    <Base puppet={toy.dog.puppet} figure={toy.dog.figure} camera={@viewpoint}/>
-    <Dog layers={picture.layers(toy.dog.puppet, toy.dog.figure, @viewpoint)}/>
+    <g class.sprung={toy.dog.puppet.plate == Plate {} and not toy.dog.is_settled()}>
+      <Base puppet={toy.dog.puppet} figure={toy.dog.figure} camera={@viewpoint}/>
+      <Dog layers={picture.layers(toy.dog, @viewpoint)}/>
+      for bead in toy.clicks.keys() {
+        <path class="click" d={picture.click_marks(toy.dog.figure, bead, @viewpoint)}/>
+      }
+    </g>
     <path
       id="base"
       d={works.silhouette()}
       on.pointerdown={
+        // Otherwise the picture would capture the pointer, and the base would never hear it lift.
         event.stop_propagation()
         if event.button == 0 { hand.put_down(event.id, spot_under(event)) }
       }

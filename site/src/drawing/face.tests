@@ -1,0 +1,13 @@
+import ../rules/plate { Peg, Press }
+import ../rules/rig { classic }
+
+fn eye_strokes(press: Press) -> Int {
+  var dog = Motion(classic)
+  for _ in 0..120 { dog.step(press.plate()) }
+
+  features(dog).count(it => it.turning.radius < 1.0)
+}
+
+test "the eyes are open for a sit, shut for a bow, and crossed out in a heap" {
+  expect [Peg.back, Peg.front, Peg.center].map(peg => eye_strokes(Press.on(peg))) == [0, 2, 4]
+}
