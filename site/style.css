@@ -20,3 +20,19 @@ h2 { font-family: var(--font-heading); }
 .string-right_hind { --string: #3d9bff; }
 .string-neck { --string: #a86bff; }
 .string-tail { --string: #ff6fb5; }
+
+/* A button that's a picture with a caption. */
+button.tile {
+  display: grid;
+  justify-items: center;
+  align-content: start;
+  padding: 0.35rem 0.15rem;
+  border-radius: 0.6rem;
+  background: var(--tray);
+  font-size: 0.78rem;
+  line-height: 1.25;
+  text-align: center;
+}
+
+button.tile:hover { box-shadow: inset 0 0 0 2px #c9a56d; }
+button.tile[aria-pressed="true"] { box-shadow: inset 0 0 0 2px var(--primary); }

@@ -1,11 +1,10 @@
 main { display: grid; grid-template-columns: minmax(0, 1fr) min(31rem, 55%); height: 100dvh; }
 
 aside {
-  display: grid;
-  grid-template-columns: minmax(0, 1fr);
-  align-content: start;
+  display: flex;
+  flex-direction: column;
   gap: 0.75rem;
-  padding: 1.25rem 1.5rem;
+  padding: 1.1rem 1.5rem 0.6rem;
   overflow-y: auto;
   background: var(--paper);
 }

@@ -5,6 +5,7 @@ import ./state/hand
 import ./state/sound
 import ./views/controls { Controls }
 import ./views/dog { Varnishes }
+import ./views/drawers { Drawers }
 import ./views/stage { Stage }
 
 view Page() {
@@ -36,7 +37,7 @@ view Page() {
         </button>
       </div>
     </section>
-    <aside><Controls/></aside>
+    <aside><Controls/><Drawers/></aside>
     <tooltips.Tooltips/>
   </main>
 }

@@ -1,5 +1,7 @@
 import test_tabs { BrowserTab, becomes_true, css, open_tab, wait }
-import ./helpers { all_taut, chest, head, height, is_standing, open_muted, rump, slacks, tail_tip }
+import ./helpers {
+  all_taut, chest, head, height, is_standing, open_muted, outlines, rump, slacks, tail_tip,
+}
 
 with test_tabs
 
@@ -124,4 +126,31 @@ test "the sound stays off after a reload" {
   tab.click("Sound")
   tab.reload()
   expect tab.attribute("Sound", "aria-pressed") == "false"
+}
+
+test "swapping a bead changes that bead alone, and can be undone" {
+  tab = open_muted()
+  before = outlines(tab)
+  tab.click("Diamond")
+  tab.click("Right foreleg, bead 2: round")
+  tab.click("Right foreleg, bead 2: diamond")
+  for bead, outline in outlines(tab) { expect (outline != before[bead]) == (bead == 5) }
+
+  tab.click("Undo")
+  expect outlines(tab) == before and tab.is_disabled("Undo") and tab.is_disabled("Original dog")
+}
+
+test "forelegs of drums get the same slack, but refuse to bow" {
+  tab = open_muted()
+  tab.click("Stay down")
+  tab.press_in(css("#pad"), "right")
+  tab.click("Left foreleg: swap all")
+  tab.click("Right foreleg: swap all")
+  wait(700ms)
+  expect slacks(tab) == "16.7 mm, 16.7 mm, taut, taut, 20.6 mm, taut"
+  expect height(tab, chest) > 60.0
+
+  tab.click("Original dog")
+  wait(700ms)
+  expect height(tab, chest) < 42.0
 }

@@ -15,9 +15,15 @@ pub const tail_tip = 24
 pub const chest = 25
 pub const rump = 27
 
+fn outline(tab: BrowserTab, part: Int) -> Text {
+  tab.attribute(css("#toy [data-part='{part}'] .outline"), "d") else panic("not drawn")
+}
+
+pub fn outlines(tab: BrowserTab) -> List<Text> { List.filled_by(25, bead => outline(tab, bead)) }
+
 // How far above the middle of the lid a part's top is drawn, in millimeters.
 pub fn height(tab: BrowserTab, part: Int) -> F64 {
-  path = tab.attribute(css("#toy [data-part='{part}'] .outline"), "d") else panic("not drawn")
+  path = outline(tab, part)
   var top = F64.min_value()
   for point in path[1..path.size - 1].split('L') {
     top = max(top, -(point.cut(' ').1?.to_float() else panic("no y")))

@@ -3,9 +3,9 @@ import ../physics/clatter { Clatter }
 import ../physics/motion { Motion, steps_per_second }
 import ../rules/beads { Bead }
 import ../rules/plate { Plate }
-import ../rules/rig { classic }
 import ./hand
 import ./sound
+import ./workshop
 
 const step_ms = 1000.0 / F64(steps_per_second)
 
@@ -14,16 +14,25 @@ const longest_frame_ms = 34.0
 
 const click_shown_ms = 130.0
 
-pub var dog = Motion(classic)
+pub var dog = Motion(workshop.design)
 var clatter = Clatter()
 
 // The beads that have just clicked into their seats, and when.
 pub var clicks = Map<Bead, F64>()
 
-pub live rig = classic
+pub live rig = workshop.design
 pub live press = hand.press
 
 live goal = @press?.plate() else Plate {}
+
+// A dog is rethreaded standing up. If the plate is being pressed, it then falls afresh.
+task rethread {
+  restart on @rig
+
+  @dog = Motion(@rig)
+  @clatter = Clatter()
+  @clicks = Map()
+}
 
 task move {
   run while @dog.puppet.plate != @goal or not @dog.is_settled()

@@ -1,0 +1,23 @@
+// The person's own dog, and the changes that they make to it.
+import extra/undo
+import ../rules/beads { Bead, Limb, Shape }
+import ../rules/rig { Rig, classic }
+
+pub var design = classic
+var history = undo.History<Rig>.new()
+
+pub live can_undo = @history.can_undo()
+
+pub fn swap(bead: Bead, shape: Shape) { change((edit it) => it.swap(bead, shape)) }
+pub fn swap_all(limb: Limb, shape: Shape) { change((edit it) => it.swap_all(limb, shape)) }
+pub fn adopt(other: Rig) { change((edit it) => it = other) }
+
+pub fn take_back() { @history.undo(edit @design) }
+
+fn change(alter: fn(edit Rig)) {
+  var next = copy @design
+  alter(edit next)
+  if next == @design { return }
+  @history.record(@design)
+  @design = next
+}
