@@ -9,6 +9,8 @@ aside {
   background: var(--paper);
 }
 
+aside > :global(*) { flex: none; }
+
 .stage {
   position: relative;
   overflow: hidden;

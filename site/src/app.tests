@@ -154,3 +154,24 @@ test "forelegs of drums get the same slack, but refuse to bow" {
   wait(700ms)
   expect height(tab, chest) < 42.0
 }
+
+test "a retied string answers to its new peg, and a rerouted one holds its new leg" {
+  tab = open_muted()
+  tab.click("Strings")
+  tab.click("Neck string")
+  tab.click("Tie to the back peg")
+  expect tab.texts(css(".strings .muted"))
+    == ["front left", "front right", "back left", "back right", "back", "back"]
+  expect tab.count(css("#pad [data-peg='back'] .knot")) == 2
+
+  // The neck's string is now taut under a press at the front, and it runs up a foreleg.
+  tab.click("Stay down")
+  tab.press_in(css("#pad"), "right")
+  wait(700ms)
+  expect slacks(tab) == "16.7 mm, 16.7 mm, taut, taut, taut, taut"
+  expect height(tab, chest) > 60.0
+
+  tab.type("Neck string runs up the", "left hind leg")
+  wait(700ms)
+  expect height(tab, chest) < 50.0
+}

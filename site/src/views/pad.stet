@@ -7,7 +7,7 @@ import ../state/hand
 import ../state/toy
 
 // The map's units are hundredths of the way to the ring of pegs.
-const half_width = 140.0
+pub const half_width = 140.0
 
 pub view Pad() {
   <div
