@@ -13,6 +13,8 @@ aside > :global(*) { flex: none; }
 
 .stage {
   position: relative;
+  display: grid;
+  grid-template: auto minmax(0, 1fr) / minmax(0, 1fr);
   overflow: hidden;
   color: #fbf0da;
   background:
@@ -20,9 +22,9 @@ aside > :global(*) { flex: none; }
     radial-gradient(circle at 50% 42%, #33706a, #173d3d 75%);
 }
 
-hgroup { position: absolute; z-index: 1; top: 1.5rem; left: 1.75rem; width: 13rem; pointer-events: none; }
-h1 { margin: 0; font-size: 2.3rem; line-height: 1.02; }
-hgroup p { margin-top: 0.7rem; color: #cfe3dc; }
+hgroup { margin: 0; padding: 1.1rem 0.5rem 0; text-align: center; }
+h1 { margin: 0; font-size: 2.4rem; line-height: 1.1; }
+hgroup p { max-width: none; margin: 0.2rem 0 0; color: #cfe3dc; font-size: 1rem; }
 
 .corner { position: absolute; right: 0.75rem; bottom: 0.75rem; display: grid; gap: 0.4rem; }
 .corner button { border: 0; border-radius: 50%; color: inherit; background: rgb(40 20 5 / 0.55); }
@@ -34,9 +36,8 @@ hgroup p { margin-top: 0.7rem; color: #cfe3dc; }
   aside { padding: 1rem max(1rem, 50% - 16rem); }
 }
 
-@media (max-width: 68rem) {
-  .stage { display: grid; grid-template-rows: auto minmax(0, 1fr); }
-  hgroup { position: static; width: auto; margin: 0; padding: 0.6rem 0.5rem 0; text-align: center; }
+@media (max-width: 40rem), (max-height: 32rem) {
+  hgroup { padding-top: 0.6rem; }
   h1 { font-size: 1.45rem; }
-  hgroup p { margin: 0.1rem 0 0; font-size: 0.8125rem; }
+  hgroup p { font-size: 0.8125rem; }
 }

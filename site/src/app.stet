@@ -14,7 +14,7 @@ view Page() {
     <section class="stage">
       <hgroup>
         <h1>"The Collapsing Collie"</h1>
-        <p>"Press and hold the base. Drag the dog to turn it."</p>
+        <p>"Press and hold the base, in the middle or near an edge."</p>
       </hgroup>
       <Stage/>
       <div class="corner">

@@ -31,7 +31,7 @@ fn snout(flop: Vector) -> List<Part> {
   mouth = vector(21.0, -7.5, 0.0)
   lolling = (vector(0.3, -1.0, 0.1) + flop * 0.8).normalize_or_zero()
   [
-    part(vector(8.0, -2.2, 0.0), vector(32.0, -5.5, 0.0), 7.2, :taper, :cream, prominence: 6.0),
+    part(vector(9.5, -2.4, 0.0), vector(32.0, -5.5, 0.0), 7.2, :taper, :cream, prominence: 6.0),
     // This is the white blaze up the forehead.
     part(vector(16.0, 1.6, 0.0), vector(4.0, 11.6, 0.0), 2.3, :ball, :cream, prominence: 2.0),
     part(mouth, mouth + lolling * 9.0, 2.6, :ball, :pink, prominence: 2.0),

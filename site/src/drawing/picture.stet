@@ -77,7 +77,7 @@ pub fn click_marks(figure: Figure, bead: Bead, camera: Camera) -> Text {
   reach = anatomy.build(bead).radius
   var path = ""
   for side in [across, -across] {
-    for spread in [-0.4, 0.0, 0.4] {
+    for spread in [-0.22, 0.22] {
       ray = side + along * spread
       path.add(camera.line([joint + ray * reach, joint + ray * (reach + 2.5)]))
     }

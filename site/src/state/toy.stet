@@ -12,7 +12,7 @@ const step_ms = 1000.0 / F64(steps_per_second)
 // After a longer wait for a frame, the toy slows down rather than fall further behind.
 const longest_frame_ms = 34.0
 
-const click_shown_ms = 130.0
+const click_shown_ms = 100.0
 
 pub var dog = Motion(workshop.design)
 var clatter = Clatter()

@@ -2,6 +2,7 @@
   display: block;
   width: 100%;
   height: 100%;
+  overflow: visible;
   cursor: grab;
   touch-action: none;
   user-select: none;
