@@ -1,5 +1,6 @@
 import icons { Icon }
 import math { tau }
+import widgets/toasts
 import widgets/tooltips
 import ./state/hand
 import ./state/sound
@@ -38,6 +39,7 @@ view Page() {
       </div>
     </section>
     <aside><Controls/><Drawers/></aside>
+    <toasts.ToastList/>
     <tooltips.Tooltips/>
   </main>
 }

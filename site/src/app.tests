@@ -175,3 +175,41 @@ test "a retied string answers to its new peg, and a rerouted one holds its new l
   wait(700ms)
   expect height(tab, chest) < 50.0
 }
+
+test "a dog is kept after a reload, and is the same in another tab" {
+  tab = open_muted()
+  tab.click("Tail: swap all")
+  other = open_tab("/")
+  other.click("Neck: swap all")
+  expect tab.is_visible("Neck, bead 1: drum") and tab.is_disabled("Undo")
+  tab.reload()
+  expect tab.is_visible("Neck, bead 1: drum") and tab.is_visible("Tail, bead 5: drum")
+}
+
+test "a link shows the sender's dog, and Undo gets the friend's own back" {
+  tab = open_muted()
+  tab.click("Tail: swap all")
+  tab.click("Copy link")
+  link = tab.copied() else panic("nothing was copied")
+  expect link.starts_with("http") and link.ends_with("/?dog=212121212121212111114444482641503")
+
+  tab.click("Cone")
+  tab.click("Tail: swap all")
+  tab.visit("/?dog=212121212121212111114444482641503")
+  expect tab.is_visible("Tail, bead 1: drum")
+  tab.click("Neck: swap all")
+  expect tab.address() == "/"
+  tab.click("Undo")
+  tab.click("Undo")
+  expect tab.is_visible("Tail, bead 1: cone") and tab.is_disabled("Undo")
+}
+
+test "just looking at a link, or at a broken one, leaves the saved dog alone" {
+  tab = open_muted()
+  tab.click("Tail: swap all")
+  tab.visit("/?dog=212121212121212111111222382641503")
+  expect tab.is_visible("Tail, bead 1: round")
+  tab.visit("/?dog=woof")
+  expect tab.is_visible("That link is damaged, so here's your own dog.")
+  expect tab.is_visible("Tail, bead 1: drum")
+}

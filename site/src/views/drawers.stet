@@ -29,5 +29,8 @@ pub view Drawers() {
     <button class="small ghost" disabled={workshop.design == classic} on.click={workshop.adopt(classic)}>
       <Icon name={icons.dog}/>"Original dog"
     </button>
+    <button class="small ghost end" on.click={workshop.copy_link()}>
+      <Icon name={icons.link}/>"Copy link"
+    </button>
   </footer>
 }
