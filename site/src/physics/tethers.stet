@@ -119,12 +119,7 @@ fn leash(rig: Rig, plate: Plate, leg: Leg) -> F64 {
   var rims = 0.0
   for bead in leg.first..=leg.last { rims += rim(rig, bead) }
 
-  var slack = rig.slack(leg, plate)
-  for string in [Limb.neck, Limb.tail] {
-    if rig.leg(string) == leg { slack = min(slack, rig.slack(string, plate)) }
-  }
-
-  leash_length * to_mm(slack) / rims
+  leash_length * to_mm(rig.leg_slack(leg, plate)) / rims
 }
 
 // A leg bows outward: its first bead leans away from the dog, and the rest curl back in.

@@ -58,6 +58,16 @@ pub fn Rig.route(self, string: Limb) -> List<Bead> {
 
 pub fn Rig.slack(self, string: Limb, plate: Plate) -> Length { plate.slack(@peg(string)) }
 
+// The slack of the tightest string in a leg.
+pub fn Rig.leg_slack(self, leg: Leg, plate: Plate) -> Length {
+  var least = @slack(leg, plate)
+  for string in [Limb.neck, Limb.tail] {
+    if @leg(string) == leg { least = min(least, @slack(string, plate)) }
+  }
+
+  least
+}
+
 // Neither the beads nor the way that a string runs through them has any say in its slack.
 pub proof fn the_plate_alone_decides_slack(a: Rig, b: Rig, string: Limb, plate: Plate) {
   claim if a.peg(string) == b.peg(string) { a.slack(string, plate) == b.slack(string, plate) }

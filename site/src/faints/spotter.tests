@@ -1,0 +1,42 @@
+import ../rules/plate { Peg, Plate, Press }
+import ../rules/rig { Rig, classic }
+
+// Every faint that's spotted in two seconds of pressing, and in the second after letting go.
+fn spotted(rig: Rig, press: fn(Int) -> Press?) -> List<Faint> {
+  var dog = Motion(rig), spotter = Spotter(), seen = List<Faint>()
+  for step in 0..3 * steps_per_second {
+    thumb = if step < 2 * steps_per_second { press(step) } else { none }
+    dog.step(thumb?.plate() else Plate {})
+    spotter.watch(dog)
+    if spotter.faint() is some(faint) and not seen.has(faint) { seen.push(faint) }
+  }
+
+  expect spotter.faint() is none
+  seen
+}
+
+test "following a hint brings on its faint, and no other" {
+  faint = each(Faint.all)
+  expect spotted(faint.rig(), step => faint.press(step)) == [faint]
+}
+
+test "a hint still works if the thumb is a little off" {
+  set_time_limit(120s)
+  faint = each(Faint.all)
+  (ahead, aside) = each((0.1, 0.1), (0.1, -0.1), (-0.1, 0.1), (-0.1, -0.1))
+  seen = spotted(faint.rig(), step => faint.press(step).map(it => Press {
+    ..Press.at(F64(it.forward) / 100.0 + ahead, F64(it.rightward) / 100.0 + aside),
+    force: it.force,
+  }))
+
+  expect seen.has(faint)
+}
+
+test "a full press on the original dog never gives a faint that takes rethreading" {
+  peg = each(Peg.all)
+  expect spotted(classic, _ => Press.on(peg)).all(faint => faint.rig() == classic)
+}
+
+test "a tail that just droops isn't wagging" {
+  expect spotted(classic, _ => Press.on(:back, force: 15)).is_empty()
+}
