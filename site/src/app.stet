@@ -4,6 +4,7 @@ import widgets/toasts
 import widgets/tooltips
 import ./state/hand
 import ./state/sound
+import ./views/caption { Caption }
 import ./views/controls { Controls }
 import ./views/dog { Varnishes }
 import ./views/drawers { Drawers }
@@ -18,6 +19,7 @@ view Page() {
         <p>"Press and hold the base, in the middle or near an edge."</p>
       </hgroup>
       <Stage/>
+      <Caption/>
       <div class="corner">
         <button
           class="icon"

@@ -130,6 +130,7 @@ test "the sound stays off after a reload" {
 
 test "swapping a bead changes that bead alone, and can be undone" {
   tab = open_muted()
+  tab.click("Beads")
   before = outlines(tab)
   tab.click("Diamond")
   tab.click("Right foreleg, bead 2: round")
@@ -142,6 +143,7 @@ test "swapping a bead changes that bead alone, and can be undone" {
 
 test "forelegs of drums get the same slack, but refuse to bow" {
   tab = open_muted()
+  tab.click("Beads")
   tab.click("Stay down")
   tab.press_in(css("#pad"), "right")
   tab.click("Left foreleg: swap all")
@@ -178,16 +180,20 @@ test "a retied string answers to its new peg, and a rerouted one holds its new l
 
 test "a dog is kept after a reload, and is the same in another tab" {
   tab = open_muted()
+  tab.click("Beads")
   tab.click("Tail: swap all")
   other = open_tab("/")
+  other.click("Beads")
   other.click("Neck: swap all")
   expect tab.is_visible("Neck, bead 1: drum") and tab.is_disabled("Undo")
   tab.reload()
+  tab.click("Beads")
   expect tab.is_visible("Neck, bead 1: drum") and tab.is_visible("Tail, bead 5: drum")
 }
 
 test "a link shows the sender's dog, and Undo gets the friend's own back" {
   tab = open_muted()
+  tab.click("Beads")
   tab.click("Tail: swap all")
   tab.click("Copy link")
   link = tab.copied() else panic("nothing was copied")
@@ -196,6 +202,7 @@ test "a link shows the sender's dog, and Undo gets the friend's own back" {
   tab.click("Cone")
   tab.click("Tail: swap all")
   tab.visit("/?dog=212121212121212111114444482641503")
+  tab.click("Beads")
   expect tab.is_visible("Tail, bead 1: drum")
   tab.click("Neck: swap all")
   expect tab.address() == "/"
@@ -206,10 +213,63 @@ test "a link shows the sender's dog, and Undo gets the friend's own back" {
 
 test "just looking at a link, or at a broken one, leaves the saved dog alone" {
   tab = open_muted()
+  tab.click("Beads")
   tab.click("Tail: swap all")
   tab.visit("/?dog=212121212121212111111222382641503")
+  tab.click("Beads")
   expect tab.is_visible("Tail, bead 1: round")
   tab.visit("/?dog=woof")
+  tab.click("Beads")
   expect tab.is_visible("That link is damaged, so here's your own dog.")
   expect tab.is_visible("Tail, bead 1: drum")
+}
+
+test "a faint is named while it lasts, and its picture is earned once and for good" {
+  tab = open_muted()
+  expect tab.is_visible("Faints 0/12") and tab.count(css(".album .silhouette")) == 12
+  for _ in 0..2 {
+    tab.key_down("left")
+    wait(1s)
+    expect tab.texts(css(".caption strong")) == ["Sit and howl!"]
+    tab.key_up("left")
+    wait(500ms)
+    expect tab.count(css(".caption strong")) == 0
+  }
+
+  tab.reload()
+  expect tab.is_visible("Faints 1/12") and tab.texts(css(".album .found")) == ["Sit and howl"]
+}
+
+test "a demonstration borrows a dog, gives it back, and earns nothing" {
+  tab = open_muted()
+  tab.set_frame_rate(30)
+  tab.click("Diva's swoon")
+  wait(1s)
+  expect tab.is_visible("With a borrowed dog")
+  expect slacks(tab) == "taut, taut, 16.7 mm, 16.7 mm, 20.6 mm, 20.6 mm"
+  wait(2500ms)
+  expect is_standing(tab) and not tab.is_visible("With a borrowed dog")
+  expect tab.is_visible("Faints 0/12") and tab.is_disabled("Original dog")
+  expect tab.count(css("#pad [data-peg='front'] .string-neck")) == 1
+}
+
+test "a press interrupts a demonstration, and doesn't get the credit for it" {
+  tab = open_muted()
+  tab.click("Total heap")
+  wait(1200ms)
+  tab.focus(css("#pad"))
+  tab.key_down("left")
+  wait(1200ms)
+  expect slacks(tab) == "taut, taut, 16.7 mm, 16.7 mm, taut, 20.6 mm"
+  expect tab.texts(css(".album .found")) == ["Sit and howl"]
+}
+
+test "a change to the dog ends a demonstration, so that it shows at once" {
+  tab = open_muted()
+  tab.click("Keel over")
+  wait(200ms)
+  tab.click("Beads")
+  expect tab.is_visible("With a borrowed dog")
+  tab.click("Tail: swap all")
+  expect is_standing(tab) and not tab.is_visible("With a borrowed dog")
 }

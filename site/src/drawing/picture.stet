@@ -43,6 +43,10 @@ pub fn layers(dog: Motion, camera: Camera) -> List<Layer> {
   all
 }
 
+pub fn silhouette(dog: Motion, camera: Camera) -> Text {
+  carve(dog).map(part => Sketch(part.turning, camera).outline()).join("")
+}
+
 // The bare string in each open joint. It's painted after the further of its two beads, and before
 // the nearer.
 fn threads(puppet: Puppet, figure: Figure, camera: Camera) -> List<Layer> {

@@ -4,33 +4,33 @@ import ../rules/plate { Press }
 import ../rules/rig { Rig, classic }
 
 pub table Faint | label: Str {
-  heap | "Total heap"
-  bow | "Deep bow"
-  howl | "Sit and howl"
-  tipsy | "Tipsy"
-  nod | "Polite nod"
-  wag | "Wag"
-  weak_knees | "Weak knees"
-  swoon | "Diva's swoon"
-  hangdog | "Hangdog"
-  scent | "On the scent"
-  mule | "Stubborn"
-  keel | "Keel over"
+  heap          | "Total heap"
+  bow           | "Deep bow"
+  howl          | "Sit and howl"
+  tipsy         | "Tipsy"
+  nod           | "Polite nod"
+  wag           | "Wag"
+  weak_knees    | "Weak knees"
+  swoon         | "Diva's swoon"
+  hangdog       | "Hangdog"
+  scent         | "On the scent"
+  mule          | "Stubborn"
+  keel          | "Keel over"
 }
 
 pub table hint(faint: Faint) -> Str {
-  :heap => "Hold the center of the plate, and every string goes slack."
-  :bow => "Hold the edge under the nose."
-  :howl => "Hold the edge under the tail."
-  :tipsy => "Hold the edge on the dog's left or right."
-  :nod => "Press under the nose, but only 20% as hard."
-  :wag => "Keep tapping under the tail, only 15% as hard."
+  :heap       => "Hold the center of the plate, and every string goes slack."
+  :bow        => "Hold the edge under the nose."
+  :howl       => "Hold the edge under the tail."
+  :tipsy      => "Hold the edge on the dog's left or right."
+  :nod        => "Press under the nose, but only 20% as hard."
+  :wag        => "Keep tapping under the tail, only 15% as hard."
   :weak_knees => "Press the center about a third as hard."
-  :swoon => "Tie the neck's string to the back peg, and press there."
-  :hangdog => "Tie the tail to the front peg and both forelegs to the back, and press the front."
-  :scent => "Run the neck's string from the back peg up a hind leg, and press the front."
-  :mule => "Make both forelegs out of drums, and ask for a bow."
-  :keel => "Make the left legs drums and the right legs diamonds, and press the center."
+  :swoon      => "Tie the neck's string to the back peg, and press there."
+  :hangdog    => "Tie the tail to the front peg and both forelegs to the back, and press the front."
+  :scent      => "Run the neck's string from the back peg up a hind leg, and press the front."
+  :mule       => "Make both forelegs out of drums, and ask for a bow."
+  :keel       => "Make the left legs drums and the right legs diamonds, and press the center."
 }
 
 // The dog that the hint describes.
@@ -50,7 +50,9 @@ pub fn Faint.rig(self) -> Rig {
       for leg in [Limb.left_fore, Limb.right_fore] { rig.swap_all(leg, :drum) }
     }
     :keel => {
-      for leg in legs { rig.swap_all(leg, if leg is :left_fore | :left_hind { :drum } else { :diamond }) }
+      for leg in legs {
+        rig.swap_all(leg, if leg is :left_fore | :left_hind { :drum } else { :diamond })
+      }
     }
     else => {}
   }

@@ -21,6 +21,7 @@ pub type Spotter {
   tail_way: F64 = 1.0,
   strokes: Int = 0,
   steps_in_stroke: Int = 0,
+  steps_upright: Int = steps_to_hold,
 }
 
 pub fn Spotter.new() -> Spotter { Spotter {} }
@@ -49,7 +50,10 @@ fn Spotter.watch_tail(edit self, dog: Motion) {
   }
 
   @steps_in_stroke += 1
-  if @steps_in_stroke > steps_between_strokes or dog.figure.body.at.y < 42.0 { @strokes = 0 }
+  @steps_upright = if dog.figure.body.at.y < 42.0 { 0 } else { @steps_upright + 1 }
+
+  // The tail whips about when the dog springs up, and that's no wag.
+  if @steps_in_stroke > steps_between_strokes or @steps_upright < steps_to_hold { @strokes = 0 }
 }
 
 fn pose_of(dog: Motion) -> Faint? {

@@ -59,8 +59,11 @@ pub type Motion {
 }
 
 pub fn Motion.new(rig: Rig) -> Motion {
-  puppet = Puppet(rig, Plate {}, seated)
-  figure = Figure(puppet, anatomy.standing_body)
+  Motion.posed(Puppet(rig, Plate {}, seated), anatomy.standing_body)
+}
+
+pub fn Motion.posed(puppet: Puppet, body: Frame) -> Motion {
+  figure = Figure(puppet, body)
   Motion { puppet, figure, earlier: figure, changes: no_changes }
 }
 

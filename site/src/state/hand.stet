@@ -73,6 +73,13 @@ fn follow_keys() {
   }
 }
 
+// Takes the hand off the plate, even if it's latched.
+pub fn let_go() {
+  @pointer = none
+  @keys = []
+  @spot = none
+}
+
 pub fn set_force(percent: Percent) { @force = percent }
 
 pub fn set_latch(is_on: Bool) {

@@ -1,9 +1,12 @@
 // The toy on the table, which moves until it has settled.
+import ../faints/faint { Faint }
+import ../faints/spotter { Spotter }
 import ../physics/clatter { Clatter }
 import ../physics/motion { Motion, steps_per_second }
 import ../rules/beads { Bead }
-import ../rules/plate { Plate }
+import ../rules/plate { Plate, Press }
 import ./hand
+import ./repertoire
 import ./sound
 import ./workshop
 
@@ -13,6 +16,7 @@ const step_ms = 1000.0 / F64(steps_per_second)
 const longest_frame_ms = 34.0
 
 const click_shown_ms = 100.0
+const steps_of_pressing = steps_per_second * 9 / 4
 
 pub var dog = Motion(workshop.design)
 var clatter = Clatter()
@@ -20,16 +24,48 @@ var clatter = Clatter()
 // The beads that have just clicked into their seats, and when.
 pub var clicks = Map<Bead, F64>()
 
-pub live rig = workshop.design
-pub live press = hand.press
+var spotter = Spotter()
+
+// The faint that the page is showing off, and how many steps into it we are.
+pub var demonstration: Faint? = none
+var steps_shown = 0
+
+pub live faint = @spotter.faint()
+pub live rig = @demonstration?.rig() else workshop.design
+
+pub live press: Press? = match @demonstration {
+  none => hand.press
+  some(shown) if @steps_shown < steps_of_pressing => shown.press(@steps_shown)
+  else => none
+}
 
 live goal = @press?.plate() else Plate {}
+
+pub fn demonstrate(shown: Faint) {
+  hand.let_go()
+  @demonstration = shown
+  @steps_shown = 0
+  @spotter = Spotter()
+}
+
+task give_way_to_the_hand {
+  run while hand.press is not none
+
+  @demonstration = none
+}
+
+task give_way_to_the_workshop {
+  restart on workshop.design
+
+  @demonstration = none
+}
 
 // A dog is rethreaded standing up. If the plate is being pressed, it then falls afresh.
 task rethread {
   restart on @rig
 
   @dog = Motion(@rig)
+  @spotter = Spotter()
   @clatter = Clatter()
   @clicks = Map()
 }
@@ -45,10 +81,21 @@ task move {
     last_frame = now
     while owed >= step_ms {
       owed -= step_ms
-      @dog.step(@goal)
+      step()
     }
 
     make_noises(now)
+  }
+}
+
+fn step() {
+  @dog.step(@goal)
+  if @demonstration is none {
+    @spotter.watch(@dog)
+    if @faint is some(faint) { repertoire.add(faint) }
+  } else {
+    @steps_shown += 1
+    if @steps_shown > steps_of_pressing and @dog.puppet.plate == Plate {} { @demonstration = none }
   }
 }
 

@@ -1,8 +1,8 @@
 // The person's own dog, and the changes that they make to it.
 import browser
-import extra/undo
 import router
 import storage
+import extra/undo
 import widgets/toasts
 import ../rules/pattern
 import ../rules/beads { Bead, Leg, Limb, Shape }

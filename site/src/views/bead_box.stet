@@ -43,14 +43,23 @@ view Strand(limb: Limb) {
         </button>
       }
     </div>
-    <button class="small ghost" aria-label="{limb.label}: swap all" on.click={workshop.swap_all(limb, @chosen)}>
+    <button
+      class="small ghost"
+      aria-label="{limb.label}: swap all"
+      on.click={workshop.swap_all(limb, @chosen)}
+    >
       "Swap all"
     </button>
   </div>
 }
 
 view LooseBead(shape: Shape, paint: Paint) {
-  turning = Turning { foot: forward * -5.0, crown: forward * 5.0, radius: 5.6, profile: :bead(shape) }
+  turning = Turning {
+    foot: forward * -5.0,
+    crown: forward * 5.0,
+    radius: 5.6,
+    profile: :bead(shape),
+  }
 
   <svg viewBox="-7 -6.5 14 13" aria-hidden="true">
     <WoodenPart wood={Wood(Part { turning, paint }, Camera(0.35))}/>

@@ -1,23 +1,37 @@
 import icons { Icon }
 import widgets/tabs
+import ../faints/faint { Faint }
 import ../rules/rig { classic }
+import ../state/repertoire
 import ../state/workshop
+import ./album { Album }
 import ./bead_box { BeadBox }
 import ./string_box { StringBox }
 
 table Drawer | label: Str {
-  beads | "Beads"
-  strings | "Strings"
+  faints     | "Faints"
+  beads      | "Beads"
+  strings    | "Strings"
 }
 
 pub view Drawers() {
-  var open = Drawer.beads
+  var open = Drawer.faints
 
-  <tabs.Tabs id="drawers" aria-label="Toy box" items={Drawer.all} selected={@open} on.select={@open = value}>
-    view label(drawer) { {drawer.label} }
+  <tabs.Tabs
+    id="drawers"
+    aria-label="Toy box"
+    items={Drawer.all}
+    selected={@open}
+    on.select={@open = value}
+  >
+    view label(drawer) {
+      {drawer.label}
+      if drawer == :faints { " {repertoire.found.size}/{Faint.all.size}" }
+    }
   </tabs.Tabs>
   <tabs.Panel id="drawers" class="drawer">
     match @open {
+      :faints => <Album/>
       :beads => <BeadBox/>
       :strings => <StringBox/>
     }
@@ -26,7 +40,11 @@ pub view Drawers() {
     <button class="small ghost" disabled={not workshop.can_undo} on.click={workshop.take_back()}>
       <Icon name={icons.undo_2}/>"Undo"
     </button>
-    <button class="small ghost" disabled={workshop.design == classic} on.click={workshop.adopt(classic)}>
+    <button
+      class="small ghost"
+      disabled={workshop.design == classic}
+      on.click={workshop.adopt(classic)}
+    >
       <Icon name={icons.dog}/>"Original dog"
     </button>
     <button class="small ghost end" on.click={workshop.copy_link()}>

@@ -20,9 +20,7 @@ pub view Stage() {
     viewBox="-100 -124 200 208"
     role="img"
     aria-label="A collie made of wooden beads"
-    on.pointerdown={
-      if event.button == 0 { @turning_pointer = event.id }
-    }
+    on.pointerdown={if event.button == 0 { @turning_pointer = event.id }}
     on.pointermove={if @turning_pointer == event.id { hand.turn_by(-event.dx * radians_per_pixel) }}
     on.pointerup={
       @turning_pointer = none

@@ -11,7 +11,12 @@ pub view StringBox() {
   <div class="tying">
     <div class="strings" role="group" aria-label="String">
       for string in Limb.all {
-        <button class="plain tile string-{string.name}" aria-label="{string.label} string" aria-pressed={@chosen == string} on.click={@chosen = string}>
+        <button
+          class="plain tile string-{string.name}"
+          aria-label="{string.label} string"
+          aria-pressed={@chosen == string}
+          on.click={@chosen = string}
+        >
           <span>{string.label}</span>
           <span class="muted">{workshop.design.peg(string).label}</span>
         </button>
@@ -47,8 +52,13 @@ view Route(string: Limb) {
 
   <label>
     "{string.label} string runs up the"
-    <select value={current} on.change={if Leg.of(value) is some(leg) { workshop.reroute(string, leg) }}>
-      for leg in legs { <option value={leg.name}>{leg.label.lower_ascii()}</option> }
+    <select
+      value={current}
+      on.change={if Leg.of(value) is some(leg) { workshop.reroute(string, leg) }}
+    >
+      for leg in legs {
+        <option value={leg.name}>{leg.label.lower_ascii()}</option>
+      }
     </select>
   </label>
 }

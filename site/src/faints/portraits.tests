@@ -1,0 +1,30 @@
+import ../physics/motion { steps_per_second }
+import ../rules/beads { bead_count }
+
+fn act_out(faint: Faint) -> Motion {
+  var dog = Motion(faint.rig())
+  for step in 0..steps_per_second { dog.step(faint.press(step)?.plate() else Plate {}) }
+
+  dog
+}
+
+// scripts/portraits.sh calls this for each line of the file.
+fn still_of(faint: Faint) -> Text {
+  dog = act_out(faint)
+  (at, spin) = (dog.figure.body.at, dog.figure.body.turn.to_rotation_vector())
+  var body = [at.x, at.y, at.z, spin.x, spin.y, spin.z]
+  for edit number in body { number = number.round_to(3) }
+
+  json.encode(Still {
+    body,
+    joints: dog.puppet.joints.map(it => (it.gap, it.rock, it.heading.round_to(3))),
+  })
+}
+
+test "each portrait shows what the physics does, or else run scripts/portraits.sh" {
+  faint = each(Faint.all)
+  (kept, fresh) = (portrait(faint).figure, act_out(faint).figure)
+  for bead in 0..bead_count {
+    expect (kept.center(bead) - fresh.center(bead)).length() < 1.0
+  }
+}
