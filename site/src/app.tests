@@ -273,3 +273,15 @@ test "a change to the dog ends a demonstration, so that it shows at once" {
   tab.click("Tail: swap all")
   expect is_standing(tab) and not tab.is_visible("With a borrowed dog")
 }
+
+test "the briefest taps under the tail are enough for a wag" {
+  tab = open_muted()
+  for _ in 0..4 {
+    tab.press("left")
+    wait(350ms)
+  }
+
+  expect tab.texts(css(".album .found")) == ["Wag"]
+  wait(300ms)
+  expect slacks(tab) == all_taut
+}

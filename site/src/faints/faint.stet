@@ -24,7 +24,7 @@ pub table hint(faint: Faint) -> Str {
   :howl       => "Hold the edge under the tail."
   :tipsy      => "Hold the edge on the dog's left or right."
   :nod        => "Press under the nose, but only 20% as hard."
-  :wag        => "Keep tapping under the tail, only 15% as hard."
+  :wag        => "Keep tapping the edge under the tail, quickly or lightly."
   :weak_knees => "Press the center about a third as hard."
   :swoon      => "Tie the neck's string to the back peg, and press there."
   :hangdog    => "Tie the tail to the front peg and both forelegs to the back, and press the front."

@@ -16,6 +16,7 @@ table Key | code: Str    | forward: F64 | rightward: F64 {
 var pointer: Int? = none
 var keys: List<Key> = []
 var spot: Press? = none
+var has_just_begun = false
 
 pub var force: Percent = 100
 
@@ -31,6 +32,17 @@ pub fn put_down(id: Int, at: Press) {
   sound.allow()
   @pointer = id
   @spot = at
+  linger()
+}
+
+// A tap on a trackpad is over within a frame, so every press is made to last long enough to show.
+action linger() {
+  restart if running
+
+  @has_just_begun = true
+  await sleep(90ms)
+  @has_just_begun = false
+  follow_keys()
 }
 
 pub fn slide(id: Int, to: Press) {
@@ -47,7 +59,11 @@ pub fn key_down(event: KeyEvent) {
   key = Key.all.first_where(it => it.code == event.key) else return
   if event.alt or event.ctrl or event.meta { return }
   event.prevent_default()
-  if not @keys.has(key) { @keys.push(key) }
+  if not @keys.has(key) {
+    @keys.push(key)
+    linger()
+  }
+
   follow_keys()
 }
 
@@ -68,7 +84,7 @@ fn follow_keys() {
   if not @keys.is_empty() {
     count = F64(@keys.size)
     @spot = Press.at(@keys.sum(key => key.forward) / count, @keys.sum(key => key.rightward) / count)
-  } else if not @is_latched {
+  } else if not @is_latched and not @has_just_begun {
     @spot = none
   }
 }
