@@ -43,8 +43,8 @@ pub fn plate_outline(plate: Plate, camera: Camera, below: F64 = 0.0) -> Text {
 }
 
 pub fn spring(plate: Plate, camera: Camera) -> Text {
-  camera.line(List.filled_by(85, i => {
-    share = F64(i) / 84.0
+  camera.line(List.filled_by(121, i => {
+    share = F64(i) / 120.0
     coil = around(share * 6.0 * tau) * 10.0
     on_plate(plate, coil).mix(coil - up * lid_thickness, share)
   }))

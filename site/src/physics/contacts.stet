@@ -18,6 +18,13 @@ const floor_grip = 0.25
 // Parts only shove each other softly, so that the strings can always pull a tangle apart.
 const part_firmness = 4.0
 
+const muzzle_and_ears = [
+  vector(18.0, -3.5, 0.0),
+  vector(29.0, -5.0, 0.0),
+  vector(-3.0, 14.0, -7.0),
+  vector(-3.0, 14.0, 7.0),
+]
+
 // For collisions, the dog is a set of balls.
 pub data Bumper { link: Link, center: Vector, radius: F64 }
 
@@ -37,8 +44,8 @@ pub fn bumpers(figure: Figure) -> List<Bumper> {
   }
 
   face = figure.face()
-  for muzzle in [vector(18.0, -3.5, 0.0), vector(29.0, -5.0, 0.0)] {
-    all.push(Bumper { link: :bead(head), center: face.transform_point(muzzle), radius: 5.5 })
+  for point in muzzle_and_ears {
+    all.push(Bumper { link: :bead(head), center: face.transform_point(point), radius: 5.5 })
   }
 
   all
