@@ -12,11 +12,15 @@ const steepest = 0.7
 // A bead's frame is at the hole in its foot, and its y axis runs through the bead.
 pub data Figure { body: Frame, beads: List<Frame> }
 
-pub fn Figure.new(puppet: Puppet, body: Frame) -> Figure {
-  claim identical(result.body, body) and result.beads.size == bead_count
-  claim every bead in 0..bead_count {
-    identical(result.beads[bead], set_on(seat_of(bead, body, result.beads), puppet, bead))
+// Every bead is set on its own seat, by its own joint.
+pub spec fn is_threaded(figure: Figure, puppet: Puppet) -> Bool {
+  figure.beads.size == bead_count and every bead in 0..bead_count {
+    identical(figure.beads[bead], set_on(seat_of(bead, figure.body, figure.beads), puppet, bead))
   }
+}
+
+pub fn Figure.new(puppet: Puppet, body: Frame) -> Figure {
+  claim identical(result.body, body) and is_threaded(result, puppet)
 
   var frames = List<Frame>()
   for bead in 0..bead_count {

@@ -8,7 +8,7 @@ import ../rules/puppet { Joint, Puppet, seated }
 import ../rules/rig { Rig }
 import ./anatomy { build }
 import ./contacts { add_contacts }
-import ./figure { Figure }
+import ./figure { Figure, is_threaded }
 import ./geometry { Frame, Vector, axes, forward, up, vector, zero }
 import ./linkage { Link, Linkage, moved_body, moved_joints, unknown_count }
 import ./solver { Problem }
@@ -57,6 +57,8 @@ pub type Motion {
   // How many steps ago the plate last moved.
   pub readonly steps_held: Int = steps_per_second,
 }
+  // The physics can't put a bead anywhere but where the puppet's joints say.
+  claim is_threaded(@figure, @puppet)
 
 pub fn Motion.new(rig: Rig) -> Motion {
   Motion.posed(Puppet(rig, Plate {}, seated), anatomy.standing_body)

@@ -8,6 +8,7 @@ fn hold(edit motion: Motion, plate: Plate, steps: Int = steps_per_second) {
   for _ in 0..steps {
     motion.step(plate)
     expect_in_one_piece(motion.figure)
+    expect_within_slack(motion)
   }
 }
 
@@ -17,6 +18,15 @@ fn expect_in_one_piece(figure: Figure) {
     seat = figure.seat(bead)
     expect (figure.center(bead) - seat.at).dot(seat.turn.rotate(up)) > 0.0
     expect contacts.from_base(figure.center(bead)).0 > 0.0
+  }
+}
+
+// This measures the strings between the beads as they're placed, and doesn't trust the joints.
+fn expect_within_slack(motion: Motion) {
+  for string in Limb.all {
+    bare = motion.puppet.rig.route(string)
+      .sum(bead => (motion.figure.beads[bead].at - motion.figure.seat(bead).at).length())
+    expect bare <= to_mm(motion.puppet.slack(string)) + 1e-9
   }
 }
 
