@@ -285,3 +285,23 @@ test "the briefest taps under the tail are enough for a wag" {
   wait(300ms)
   expect slacks(tab) == all_taut
 }
+
+test "every drawer fits a phone, with the toy in sight" {
+  set_time_limit(120s)
+  tab = open_muted()
+  tab.resize(360, 700)
+  for drawer in ["Beads", "Strings", "Faints 0/12"] {
+    tab.click(drawer)
+    expect not tab.overflows_horizontally(css("html"))
+      and not tab.overflows_horizontally(css("aside"))
+    base = tab.bounding_box(css("#base"))
+    expect base.y > 0.0 and base.y + base.height < 350.0 and base.width > 120.0
+  }
+}
+
+test "random fiddling breaks nothing" {
+  set_time_limit(240s)
+  tab = open_tab("/")
+  tab.set_frame_rate(10)
+  tab.run_random_steps(40)
+}

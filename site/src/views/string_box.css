@@ -1,7 +1,7 @@
 .tying, .routes { display: grid; grid-template-columns: repeat(2, minmax(0, 1fr)); gap: 1rem; align-items: center; }
 
 .strings { display: grid; gap: 0.3rem; }
-.strings button.tile { display: flex; flex-wrap: wrap; gap: 0 0.4rem; align-items: center; padding: 0.5rem 0.6rem; font-size: 0.8125rem; }
+.strings button.tile { display: flex; justify-content: start; gap: 0.4rem; align-items: center; padding: 0.5rem 0.6rem; font-size: 0.8125rem; }
 .strings button::before { content: ""; width: 0.7rem; height: 0.7rem; border-radius: 50%; background: var(--string); }
 .strings .muted { margin-left: auto; font-size: 0.75rem; }
 
