@@ -7,7 +7,9 @@ svg { width: 100%; height: auto; overflow: visible; }
 ellipse { fill: rgb(128 89 44 / 0.15); }
 .found { font-weight: 600; }
 .found ellipse { fill: #79a851; }
-.silhouette { fill: #b39a76; }
+
+/* The stroke bridges the open joints, so that a hanging head stays on. */
+.silhouette { fill: #b39a76; stroke: #b39a76; stroke-width: 2.5; stroke-linejoin: round; }
 
 @media (max-width: 30rem) {
   .hint { min-height: 3lh; }
