@@ -34,6 +34,9 @@ test "the end that's pressed is the end that drops, whichever way the toy is tur
   tab = open_muted()
   press_base(tab, 0.9)
   expect height(tab, chest) < 42.0 and height(tab, rump) > 50.0
+
+  // The nose is turned a little toward us, so the base's right edge is a little to the dog's left.
+  expect slacks(tab) == "19.4 mm, 12.7 mm, 2.5 mm, taut, 19.7 mm, taut"
   tab.pointer_up()
 
   tab.point_at(css("#toy"), -40.0, -50.0)
@@ -103,6 +106,9 @@ test "a second finger takes over the plate, and an interrupted touch lets go" {
   tab.finger_move(css("#pad svg"), -120.0, 0.0, finger: 2)
   wait(700ms)
   expect slacks(tab) == "taut, taut, 16.7 mm, 16.7 mm, taut, 20.6 mm"
+  tab.finger_move(css("#pad svg"), 0.0, 120.0, finger: 2)
+  wait(700ms)
+  expect slacks(tab) == "taut, 16.7 mm, taut, 16.7 mm, 7.6 mm, 7.6 mm"
   tab.cancel_touch()
   wait(700ms)
   expect slacks(tab) == all_taut
