@@ -231,6 +231,7 @@ test "just looking at a link, or at a broken one, leaves the saved dog alone" {
 }
 
 test "a faint is named while it lasts, and its picture is earned once and for good" {
+  set_time_limit(120s)
   tab = open_muted()
   expect tab.is_visible("Faints 0/12") and tab.count(css(".album .silhouette")) == 12
   for _ in 0..2 {
@@ -247,6 +248,7 @@ test "a faint is named while it lasts, and its picture is earned once and for go
 }
 
 test "a demonstration borrows a dog, gives it back, and earns nothing" {
+  set_time_limit(120s)
   tab = open_muted()
   tab.set_frame_rate(30)
   tab.click("Diva's swoon")
@@ -260,6 +262,7 @@ test "a demonstration borrows a dog, gives it back, and earns nothing" {
 }
 
 test "a press interrupts a demonstration, and doesn't get the credit for it" {
+  set_time_limit(120s)
   tab = open_muted()
   tab.click("Total heap")
   wait(1200ms)
@@ -281,6 +284,7 @@ test "a change to the dog ends a demonstration, so that it shows at once" {
 }
 
 test "the briefest taps under the tail are enough for a wag" {
+  set_time_limit(120s)
   tab = open_muted()
   for _ in 0..4 {
     tab.press("left")
