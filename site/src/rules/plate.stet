@@ -36,6 +36,10 @@ pub fn Plate.travel(self, peg: Peg) -> Int {
 pub fn Plate.slack(self, peg: Peg) -> Length {
   claim if @pitch == 0 and @roll == 0 { result == @depth }
 
+  // It's as much as the peg has been pushed in, to the nanometer, or none if the peg has come out.
+  spec hundredths = 100 * @depth + @pitch * peg.forward + @roll * peg.rightward
+  claim if hundredths <= 0 { result == 0 } else { -100 < 100 * result - hundredths < 100 }
+
   max(0, @travel(peg))
 }
 

@@ -71,10 +71,24 @@ pub fn Puppet.new(rig: Rig, plate: Plate, wishes: Joints) -> Puppet {
     }
 
     gap = pay_out(edit spare, rig, bead, wish.gap)
+    spec before = joints
     joints[bead] = Joint { gap, rock: min(wish.rock, gap), heading: wish.heading }
+    prove every string: Limb {
+      bare_before(bead + 1, joints, rig, string)
+        == bare_before(bead, before, rig, string) + (if rig.holds(string, bead) { gap } else { 0 })
+    } by {
+      one_more_joint(bead, before, joints, rig, string)
+    }
   }
 
   Puppet { rig, plate, joints }
+}
+
+proof fn one_more_joint(bead: Bead, before: Joints, after: Joints, rig: Rig, string: Limb) {
+  require every done in 0..bead { after[done].gap == before[done].gap }
+  claim bare_before(bead + 1, after, rig, string)
+    == bare_before(bead, before, rig, string)
+      + (if rig.holds(string, bead) { after[bead].gap } else { 0 })
 }
 
 // Takes the same length from every string in a bead: what's wanted, or all that the tightest has.
@@ -104,7 +118,19 @@ fn pay_out(edit spare: List<Int>, rig: Rig, bead: Bead, wanted: Length) -> Lengt
   paid
 }
 
-pub fn Puppet.slack(self, string: Limb) -> Length { @rig.slack(string, @plate) }
+pub fn Puppet.slack(self, string: Limb) -> Length {
+  claim result == @plate.slack(@rig.peg(string))
+
+  @rig.slack(string, @plate)
+}
+
+// Any two strings on the same peg get the same slack from the same plate, whatever their limbs,
+// their routes, their beads or their dogs' poses.
+pub proof fn the_plate_alone_decides_slack(a: Puppet, in_a: Limb, b: Puppet, in_b: Limb) {
+  claim if a.plate == b.plate and a.rig.peg(in_a) == b.rig.peg(in_b) {
+    a.slack(in_a) == b.slack(in_b)
+  }
+}
 
 // How much of a string's slack its joints have taken up.
 pub fn Puppet.taken(self, string: Limb) -> Int {

@@ -56,7 +56,12 @@ pub fn Rig.route(self, string: Limb) -> List<Bead> {
   route
 }
 
-pub fn Rig.slack(self, string: Limb, plate: Plate) -> Length { plate.slack(@peg(string)) }
+pub fn Rig.slack(self, string: Limb, plate: Plate) -> Length {
+  // A string gets just what the plate gives its peg, whichever string it is.
+  claim result == plate.slack(@peg(string))
+
+  plate.slack(@peg(string))
+}
 
 // The slack of the tightest string in a leg.
 pub fn Rig.leg_slack(self, leg: Leg, plate: Plate) -> Length {
@@ -66,11 +71,6 @@ pub fn Rig.leg_slack(self, leg: Leg, plate: Plate) -> Length {
   }
 
   least
-}
-
-// Neither the beads nor the way that a string runs through them has any say in its slack.
-pub proof fn the_plate_alone_decides_slack(a: Rig, b: Rig, string: Limb, plate: Plate) {
-  claim if a.peg(string) == b.peg(string) { a.slack(string, plate) == b.slack(string, plate) }
 }
 
 // Puts a bead of another shape in this one's place. The head is carved, and can't be swapped.

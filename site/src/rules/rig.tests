@@ -1,3 +1,4 @@
+import ./length { to_mm }
 import ./plate { Press }
 
 test "the neck's string climbs a leg and then the neck" {
@@ -20,4 +21,16 @@ test "swapping a whole neck leaves the head and the other limbs alone" {
   var rig = classic
   rig.swap_all(:neck, :drum)
   expect rig.shapes[15..21] == [:round, :drum, :drum, :drum, :round, :round]
+}
+
+test "every string gets the slack that was worked out by hand for each peg" {
+  string = each(Limb.all)
+  tilted = Plate { depth: 8_000_000, pitch: 10_000_000, roll: 3_000_000 }
+  slacks = Peg.all.map(peg => {
+    var rig = classic
+    rig.tie(string, peg)
+    to_mm(rig.slack(string, tilted))
+  })
+
+  expect slacks == [8.0, 18.0, 17.1, 11.0, 3.1, 0.0, 0.0, 5.0, 12.9]
 }
