@@ -5,6 +5,8 @@ import ./length { Length }
 import ./plate { Plate }
 import ./rig { Rig }
 
+part puppet_lemmas
+
 // The joint between a bead and its seat, which is whatever comes before it on the string.
 pub data Joint {
   // How far the joint is open. That's the length of bare string between the two holes.
@@ -84,13 +86,6 @@ pub fn Puppet.new(rig: Rig, plate: Plate, wishes: Joints) -> Puppet {
   Puppet { rig, plate, joints }
 }
 
-proof fn one_more_joint(bead: Bead, before: Joints, after: Joints, rig: Rig, string: Limb) {
-  require every done in 0..bead { after[done].gap == before[done].gap }
-  claim bare_before(bead + 1, after, rig, string)
-    == bare_before(bead, before, rig, string)
-      + (if rig.holds(string, bead) { after[bead].gap } else { 0 })
-}
-
 // Takes the same length from every string in a bead: what's wanted, or all that the tightest has.
 fn pay_out(edit spare: List<Int>, rig: Rig, bead: Bead, wanted: Length) -> Length {
   require spare.size == 6
@@ -147,5 +142,27 @@ pub fn Puppet.taken(self, string: Limb) -> Int {
 pub proof fn a_taut_string_seats_all_its_beads(puppet: Puppet, string: Limb, bead: Bead) {
   claim if puppet.slack(string) == 0 and puppet.rig.holds(string, bead) {
     puppet.joints[bead].gap == 0 and puppet.joints[bead].rock == 0
+  }
+}
+
+// How far a limb's joints are open between them.
+spec fn opened(puppet: Puppet, limb: Limb) -> Int {
+  range_list(limb.first, limb.last + 1).sum(bead => puppet.joints[bead].gap)
+}
+
+// This is the rule again, limb by limb, without `Rig.holds` or `Rig.slack`. A leg's gaps count
+// against its own string, and also against the neck's and the tail's if they run up it.
+pub proof fn no_string_is_stretched(puppet: Puppet) {
+  spec rig = puppet.rig
+  claim every limb: Limb { opened(puppet, limb) <= puppet.plate.slack(rig.peg(limb)) }
+  claim opened(puppet, rig.neck_leg) + opened(puppet, :neck) <= puppet.plate.slack(rig.peg(:neck))
+  claim opened(puppet, rig.tail_leg) + opened(puppet, :tail) <= puppet.plate.slack(rig.peg(:tail))
+
+  prove every string: Limb {
+    bare(puppet.joints, rig, string)
+      == opened(puppet, string)
+        + (if string is :neck | :tail { opened(puppet, rig.leg(string)) } else { 0 })
+  } by {
+    bare_by_limb(bead_count, puppet.joints, rig, string)
   }
 }

@@ -40,6 +40,14 @@ pub fn Rig.leg(self, string: Limb) -> Leg {
 
 // Whether a string runs through a bead.
 pub fn Rig.holds(self, string: Limb, bead: Int) -> Bool {
+  // This goes by the table of limbs and the rig's own fields, and not by `limb_of` or `leg`.
+  claim if 0 <= bead < bead_count {
+    result
+      == (string.first <= bead <= string.last
+        or (string == :neck and @neck_leg.first <= bead <= @neck_leg.last)
+        or (string == :tail and @tail_leg.first <= bead <= @tail_leg.last))
+  }
+
   limb_of(bead) == string or limb_of(bead) == @leg(string)
 }
 
@@ -65,6 +73,14 @@ pub fn Rig.slack(self, string: Limb, plate: Plate) -> Length {
 
 // The slack of the tightest string in a leg.
 pub fn Rig.leg_slack(self, leg: Leg, plate: Plate) -> Length {
+  claim every string: Limb {
+    if @holds(string, leg.first) { result <= @slack(string, plate) }
+  }
+
+  claim any string: Limb {
+    @holds(string, leg.first) and result == @slack(string, plate)
+  }
+
   var least = @slack(leg, plate)
   for string in [Limb.neck, Limb.tail] {
     if @leg(string) == leg { least = min(least, @slack(string, plate)) }

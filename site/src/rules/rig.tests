@@ -9,6 +9,14 @@ test "the neck's string climbs a leg and then the neck" {
   expect rig.route(:neck) == [8, 9, 10, 11, 16, 17, 18, 19]
 }
 
+test "the tail's string climbs a leg and then the tail, even if the neck's is in that leg" {
+  var rig = classic
+  expect rig.route(:tail) == [12, 13, 14, 15, 20, 21, 22, 23, 24]
+  rig.reroute(:tail, :left_fore)
+  expect rig.route(:tail) == [0, 1, 2, 3, 20, 21, 22, 23, 24]
+  expect Limb.all.filter(string => rig.holds(string, 2)) == [:left_fore, :neck, :tail]
+}
+
 test "a string that's tied to another peg gets that peg's slack" {
   var rig = classic
   tilted = Press.on(:front).plate()
