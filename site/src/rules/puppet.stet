@@ -48,6 +48,13 @@ pub fn Puppet.new(rig: Rig, plate: Plate, wishes: Joints) -> Puppet {
     every bead in 0..bead_count { identical(result.joints[bead], wishes[bead]) }
   }
 
+  // Even if there isn't, a joint is only held back by a string of its own that has run out.
+  claim every bead in 0..bead_count {
+    identical(result.joints[bead], wishes[bead]) or any string: Limb {
+      rig.holds(string, bead) and bare(result.joints, rig, string) == rig.slack(string, plate)
+    }
+  }
+
   var spare: List<Int> = Limb.all.map(string => rig.slack(string, plate))
   var joints = seated
   for bead, wish in wishes {
@@ -59,6 +66,11 @@ pub fn Puppet.new(rig: Rig, plate: Plate, wishes: Joints) -> Puppet {
     invariant every done in 0..bead { joints[done].gap <= wishes[done].gap }
     invariant if fits {
       every done in 0..bead { identical(joints[done], wishes[done]) }
+    }
+
+    invariant every done in 0..bead {
+      identical(joints[done], wishes[done])
+        or any string: Limb { rig.holds(string, done) and spare[Int(string)] == 0 }
     }
 
     // If the wishes fit, then so do those up to this one, and it's paid in full.
@@ -98,7 +110,7 @@ fn pay_out(edit spare: List<Int>, rig: Rig, bead: Bead, wanted: Length) -> Lengt
   }
 
   claim result == wanted or any string: Limb {
-    rig.holds(string, bead) and (old spare)[Int(string)] < wanted
+    rig.holds(string, bead) and result == (old spare)[Int(string)] < wanted
   }
 
   var paid = wanted
