@@ -12,10 +12,38 @@ const steepest = 0.7
 // A bead's frame is at the hole in its foot, and its y axis runs through the bead.
 pub data Figure { body: Frame, beads: List<Frame> }
 
+// The threaded order, written out by hand. `seat_of` is checked against this, so this mustn't call
+// that code or read the table of limbs.
+pub spec fn proper_seat(bead: Bead, body: Frame, frames: [Frame]) -> Frame {
+  require bead <= frames.size
+
+  match bead {
+    0 => anatomy.paw_seat(:left_fore)
+    4 => anatomy.paw_seat(:right_fore)
+    8 => anatomy.paw_seat(:left_hind)
+    12 => anatomy.paw_seat(:right_hind)
+    16 => body.times(anatomy.neck_seat)
+    20 => body.times(anatomy.tail_seat)
+    else => Frame { turn: frames[bead - 1].turn, at: far_end(frames[bead - 1], bead - 1) }
+  }
+}
+
+// Where the string comes out of a bead that's in this frame.
+pub spec fn far_end(frame: Frame, bead: Bead) -> Vector {
+  frame.transform_point(up * build(bead).length)
+}
+
 // Every bead is set on its own seat, by its own joint.
 pub spec fn is_threaded(figure: Figure, puppet: Puppet) -> Bool {
   figure.beads.size == bead_count and every bead in 0..bead_count {
-    identical(figure.beads[bead], set_on(seat_of(bead, figure.body, figure.beads), puppet, bead))
+    identical(
+      figure.beads[bead],
+      set_on(
+        proper_seat(bead, figure.body, figure.beads),
+        puppet.joints[bead],
+        anatomy.rim(puppet.rig, bead),
+      ),
+    )
   }
 }
 
@@ -24,7 +52,8 @@ pub fn Figure.new(puppet: Puppet, body: Frame) -> Figure {
 
   var frames = List<Frame>()
   for bead in 0..bead_count {
-    frames.push(set_on(seat_of(bead, body, frames), puppet, bead))
+    seat = seat_of(bead, body, frames)
+    frames.push(set_on(seat, puppet.joints[bead], anatomy.rim(puppet.rig, bead)))
   }
 
   Figure { body, beads: frames }
@@ -32,6 +61,9 @@ pub fn Figure.new(puppet: Puppet, body: Frame) -> Figure {
 
 // What a bead stands on: the crown of the one before it, or else a paw or the body.
 fn seat_of(bead: Bead, body: Frame, frames: [Frame]) -> Frame {
+  require bead <= frames.size
+  claim identical(result, proper_seat(bead, body, frames))
+
   limb = limb_of(bead)
   if bead > limb.first { return crown_of(frames[bead - 1], bead - 1) }
   match limb {
@@ -47,9 +79,8 @@ fn crown_of(frame: Frame, bead: Bead) -> Frame {
 
 // A bead that rocks on its rim lifts its hole along the line halfway between the two beads' axes.
 // Any more gap than that slides it further along the same line.
-fn set_on(seat: Frame, puppet: Puppet, bead: Bead) -> Frame {
-  joint = puppet.joints[bead]
-  halfway = halfway_axis(joint, anatomy.rim(puppet.rig, bead))
+fn set_on(seat: Frame, joint: Joint, rim: F64) -> Frame {
+  halfway = halfway_axis(joint, rim)
   turn = Rotation { parts: [halfway.z, 0.0, -halfway.x, halfway.y] }
   seat.times(Frame { turn, at: halfway * to_mm(joint.gap) })
 }
