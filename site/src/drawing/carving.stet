@@ -1,8 +1,9 @@
 // The wooden parts that make a figure look like a collie.
 import ../physics/anatomy { Ball, build }
+import ../physics/figure { far_end }
 import ../physics/geometry { Frame, vector }
 import ../physics/motion { Motion }
-import ../rules/beads { Leg, bead_count, head, legs }
+import ../rules/beads { Bead, Leg, bead_count, head, legs }
 import ./face
 import ./lathe { Turning }
 
@@ -24,8 +25,23 @@ pub table paint_of(bead: Int) -> Paint {
   else                                       => :sable
 }
 
+// Whether a part has this bead's shape, and runs between this bead's two holes.
+pub spec fn is_in_its_place(part: Part, dog: Motion, bead: Bead) -> Bool {
+  frame = dog.figure.beads[bead]
+  if bead == head {
+    return identical(part, face.skull(frame.times(anatomy.face)))
+  }
+
+  identical(part.turning.foot, frame.at)
+    and identical(part.turning.crown, far_end(frame, bead))
+    and part.turning.profile == :bead(dog.puppet.rig.shapes[bead])
+}
+
 // The beads come first, so that a bead's number is also its part's.
 pub fn carve(dog: Motion) -> List<Part> {
+  claim result.size >= bead_count
+  claim every bead in 0..bead_count { is_in_its_place(result[bead], dog, bead) }
+
   figure = dog.figure
   var parts = List.filled_by(bead_count, bead => {
     if bead == head { return face.skull(figure.face()) }

@@ -28,6 +28,15 @@ pub data Layer { key id: Int, nearness: F64, stuff: Stuff, is_behind_base: Bool 
 
 // Returns the furthest layer first.
 pub fn layers(dog: Motion, camera: Camera) -> List<Layer> {
+  // Each bead is in the picture, and whatever bears its number is drawn from that bead's part.
+  claim every bead in 0..bead_count {
+    any layer in result { layer.id == bead }
+  }
+
+  claim every layer in result {
+    if 0 <= layer.id < bead_count { layer.stuff == :wood(Wood(carve(dog)[layer.id], camera)) }
+  }
+
   var all = threads(dog.puppet, dog.figure, camera)
   for id, part in carve(dog) {
     center = part.turning.center()
@@ -50,6 +59,8 @@ pub fn silhouette(dog: Motion, camera: Camera) -> Text {
 // The bare string in each open joint. It's painted after the further of its two beads, and before
 // the nearer.
 fn threads(puppet: Puppet, figure: Figure, camera: Camera) -> List<Layer> {
+  claim every layer in result { layer.id < 0 }
+
   var all = List<Layer>()
   for string in Limb.all {
     for bead in puppet.rig.route(string) {
