@@ -1,5 +1,7 @@
 // Reads the page back, for the page tests.
 import test_tabs { BrowserTab, css, open_blank_tab }
+import ./drawing/paths
+import ./physics/geometry { Vector }
 
 // The simulated browser has no sound, and is much quicker than Chromium.
 pub fn open_muted(address: Str = "/") -> BrowserTab {
@@ -21,13 +23,12 @@ fn outline(tab: BrowserTab, part: Int) -> Text {
 
 pub fn outlines(tab: BrowserTab) -> List<Text> { List.filled_by(25, bead => outline(tab, bead)) }
 
+pub fn middle(tab: BrowserTab, part: Int) -> Vector { paths.middle(outline(tab, part)) }
+
 // How far above the middle of the lid a part's top is drawn, in millimeters.
 pub fn height(tab: BrowserTab, part: Int) -> F64 {
-  path = outline(tab, part)
   var top = F64.min_value()
-  for point in path[1..path.size - 1].split('L') {
-    top = max(top, -(point.cut(' ').1?.to_float() else panic("no y")))
-  }
+  for point in paths.points(outline(tab, part)) { top = max(top, -point.y) }
 
   top
 }

@@ -1,20 +1,14 @@
 import ../physics/geometry { forward, zero }
-
-fn points(path: Str) -> List<(F64, F64)> {
-  path[1..path.size - 1].split('L').list().map(point => {
-    (x, y) = point.cut(' ')
-    (x.to_float() else panic("no x"), y?.to_float() else panic("no y"))
-  })
-}
+import ./paths { points }
 
 test "a ball is a circle from every side" (turn: u8) {
   outline = Sketch(Turning.ball(zero, 10.0), Camera(F64(turn))).outline()
-  for point in points(outline) { expect point.0.hypot(point.1).is_near(10.0, 0.05) }
+  for point in points(outline) { expect point.x.hypot(point.y).is_near(10.0, 0.05) }
 }
 
 test "a bead seen from the side is as long as it really is" {
   bead = Turning { foot: zero, crown: forward * 12.0, radius: 5.0, profile: :bead(each(Shape.all)) }
-  xs = points(Sketch(bead, Camera(0.0)).outline()).map(point => point.0)
+  xs = points(Sketch(bead, Camera(0.0)).outline()).map(point => point.x)
   expect xs.all(x => 0.0 <= x <= 12.0) and xs.has(0.0) and xs.has(12.0)
 }
 
