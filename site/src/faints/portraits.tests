@@ -28,3 +28,8 @@ test "each portrait shows what the physics does, or else run scripts/portraits.s
     expect (kept.center(bead) - fresh.center(bead)).length() < 1.0
   }
 }
+
+// A portrait is posed and never stepped, so the claim on `Motion.step` doesn't cover it.
+test "each portrait has its legs in their sockets" {
+  expect portrait(each(Faint.all)).figure.hip_strain() <= 1.0
+}

@@ -6,6 +6,8 @@ import ../rules/puppet { Joint, Puppet }
 import ./anatomy { build }
 import ./geometry { Frame, Rotation, Vector, up, vector }
 
+part figure_lemmas
+
 // The sine of half of a right angle, rounded down.
 const steepest = 0.7
 
@@ -80,6 +82,8 @@ fn crown_of(frame: Frame, bead: Bead) -> Frame {
 // A bead that rocks on its rim lifts its hole along the line halfway between the two beads' axes.
 // Any more gap than that slides it further along the same line.
 fn set_on(seat: Frame, joint: Joint, rim: F64) -> Frame {
+  // A seated bead needs no trigonometry, so a proof can follow it.
+  if joint.gap == 0 { return seat }
   halfway = halfway_axis(joint, rim)
   turn = Rotation { parts: [halfway.z, 0.0, -halfway.x, halfway.y] }
   seat.times(Frame { turn, at: halfway * to_mm(joint.gap) })
@@ -105,8 +109,40 @@ pub fn Figure.hip(self, leg: Leg) -> Vector { @body.transform_point(anatomy.hip(
 
 // The furthest that any leg is from its socket. This is the solver's error, and would ideally be 0.
 pub fn Figure.hip_strain(self) -> F64 {
+  require @beads.size == bead_count
+  claim if result <= 1.0 { are_hips_joined(self) }
+
   var worst = 0.0
-  for leg in legs { worst = max(worst, (@crown(leg.last) - @hip(leg)).length()) }
+  for i, leg in legs {
+    invariant if worst <= 1.0 {
+      every done in legs[..i] { is_hip_joined(self, done) }
+    }
+
+    worst = max(worst, (@crown(leg.last) - @hip(leg)).length())
+  }
 
   worst
+}
+
+// Whether the top of each leg is within 1 mm of the middle of its socket.
+pub spec fn are_hips_joined(figure: Figure) -> Bool {
+  every leg: Leg { is_hip_joined(figure, leg) }
+}
+
+spec fn is_hip_joined(figure: Figure, leg: Leg) -> Bool {
+  socket = figure.body.transform_point(anatomy.hip(leg))
+  leg.last < figure.beads.size
+    and (far_end(figure.beads[leg.last], leg.last) - socket).length() <= 1.0
+}
+
+// Whatever its beads, a dog that's stood right up has its legs in their sockets.
+pub proof fn standing_joins_the_hips(figure: Figure, puppet: Puppet) {
+  require is_threaded(figure, puppet) and identical(figure.body, anatomy.standing_body)
+  require every bead in 0..bead_count { puppet.joints[bead].gap == 0 }
+  claim are_hips_joined(figure)
+
+  prove every leg: Leg { is_hip_joined(figure, leg) } by {
+    a_seated_leg_is_straight(figure, puppet, leg)
+    a_straight_leg_reaches_its_hip(leg)
+  }
 }

@@ -8,7 +8,7 @@ import ../rules/puppet { Joint, Puppet, seated }
 import ../rules/rig { Rig }
 import ./anatomy { build }
 import ./contacts { add_contacts }
-import ./figure { Figure, is_threaded }
+import ./figure { Figure, are_hips_joined, is_threaded, standing_joins_the_hips }
 import ./geometry { Frame, Vector, axes, forward, up, vector, zero }
 import ./linkage { Link, Linkage, moved_body, moved_joints, unknown_count }
 import ./solver { Problem }
@@ -61,7 +61,11 @@ pub type Motion {
   claim is_threaded(@figure, @puppet)
 
 pub fn Motion.new(rig: Rig) -> Motion {
-  Motion.posed(Puppet(rig, Plate {}, seated), anatomy.standing_body)
+  claim are_hips_joined(result.figure)
+
+  dog = Motion.posed(Puppet(rig, Plate {}, seated), anatomy.standing_body)
+  proof standing_joins_the_hips(dog.figure, dog.puppet)
+  dog
 }
 
 pub fn Motion.posed(puppet: Puppet, body: Frame) -> Motion {
@@ -79,6 +83,9 @@ pub fn Motion.step(edit self, goal: Plate) {
   // The dog has no say in where the plate goes, or in how it's threaded.
   claim @puppet.plate == (old @puppet.plate).toward(goal) and @puppet.rig == old @puppet.rig
 
+  // Whatever the solver does, no leg is left out of its socket.
+  claim are_hips_joined(@figure)
+
   plate = @puppet.plate.toward(goal)
   @steps_held = if plate == @puppet.plate { @steps_held + 1 } else { 0 }
   @swing_ears()
@@ -88,14 +95,26 @@ pub fn Motion.step(edit self, goal: Plate) {
   @mend_hips()
 
   // Now and then the legs lock against each other. A jerk frees them, as it would in the real toy,
-  // and the last jerk stands the dog right up.
+  // and if three don't, the dog is stood right up.
   for percent_kept in [80, 70, 50] {
     if @figure.hip_strain() <= max_strain { return }
     @jerk(percent_kept)
     @mend_hips()
   }
 
-  if @figure.hip_strain() > max_strain { @jerk(0) }
+  if @figure.hip_strain() <= max_strain { return }
+  @stand_up()
+}
+
+// Seats every bead and stops the dog dead, without moving the plate.
+fn Motion.stand_up(edit self) {
+  claim @puppet.plate == old @puppet.plate and @puppet.rig == old @puppet.rig
+  claim are_hips_joined(@figure)
+
+  @puppet = Puppet(@puppet.rig, @puppet.plate, seated)
+  @figure = Figure(@puppet, anatomy.standing_body)
+  @earlier = @figure
+  proof standing_joins_the_hips(@figure, @puppet)
 }
 
 // The ears are dragged by the head's motion, and spring back.

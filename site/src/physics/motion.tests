@@ -82,3 +82,16 @@ test "odd legs that lock against each other are jerked free" {
   hold(edit motion, Press.on(:center).plate(), steps: 70)
   hold(edit motion, Press.on(:back).plate())
 }
+
+// No handling is known that needs this last resort, so it's called directly.
+test "a heap that's stood right up leaves the plate down, and falls again" {
+  plate = Press.on(:center).plate()
+  var motion = Motion(classic)
+  hold(edit motion, plate)
+
+  motion.stand_up()
+  expect motion.figure == Motion(classic).figure and motion.puppet.plate == plate
+
+  hold(edit motion, plate)
+  expect motion.figure.body.at.y < 22.0
+}
