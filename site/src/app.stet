@@ -2,13 +2,19 @@ import icons { Icon }
 import math { tau }
 import widgets/toasts
 import widgets/tooltips
+import ./faints/portraits
+import ./physics/motion { Motion }
 import ./state/hand
 import ./state/sound
+import ./state/toy
 import ./views/caption { Caption }
 import ./views/controls { Controls }
 import ./views/dog { Varnishes }
 import ./views/drawers { Drawers }
 import ./views/stage { Stage }
+
+// A new Motion comes with a new plate, so the page has to change its dog by `rethread`.
+claim never uses Motion.posed except [toy.first_dog, Motion.rethread, portraits.portrait]
 
 view Page() {
   <main on.pointerup={sound.allow()} on.keydown={sound.allow()}>

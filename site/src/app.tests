@@ -178,6 +178,32 @@ test "swapping a bead changes that bead alone, and can be undone" {
   expect outlines(tab) == before and tab.is_disabled("Undo") and tab.is_disabled("Original dog")
 }
 
+test "no change to the dog moves a plate that's held down, even for a frame" {
+  set_time_limit(120s)
+  tab = open_muted()
+  tab.set_frame_rate(30)
+  tab.click("Stay down")
+  tab.press_in(css("#pad"), "space")
+  wait(700ms)
+
+  always(
+    () => slacks(tab) == "20.0 mm, 20.0 mm, 20.0 mm, 20.0 mm, 20.0 mm, 20.0 mm",
+    () => {
+      tab.click("Beads")
+      tab.click("Tail, bead 1: round")
+      expect is_standing(tab)
+      tab.click("Strings")
+      tab.click("Tie to the center peg")
+      tab.type("Neck string runs up the", "left hind leg")
+      tab.click("Undo")
+      tab.click("Original dog")
+      wait(700ms)
+    },
+  )
+
+  expect height(tab, chest) < 42.0 and height(tab, rump) < 42.0
+}
+
 test "forelegs of drums get the same slack, but refuse to bow" {
   tab = open_muted()
   tab.click("Beads")

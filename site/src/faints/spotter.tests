@@ -2,8 +2,8 @@ import ../rules/plate { Peg, Plate, Press }
 import ../rules/rig { Rig, classic }
 
 // Every faint that's spotted in two seconds of pressing, and in the second after letting go.
-fn spotted(rig: Rig, press: fn(Int) -> Press?) -> List<Faint> {
-  var dog = Motion(rig), spotter = Spotter(), seen = List<Faint>()
+fn spotted(rig: Rig, press: fn(Int) -> Press?, from: Plate = Plate {}) -> List<Faint> {
+  var dog = Motion(rig, plate: from), spotter = Spotter(), seen = List<Faint>()
   for step in 0..3 * steps_per_second {
     thumb = if step < 2 * steps_per_second { press(step) } else { none }
     dog.step(thumb?.plate() else Plate {})
@@ -39,4 +39,22 @@ test "a full press on the original dog never gives a faint that takes rethreadin
 
 test "a tail that just droops isn't wagging" {
   expect spotted(classic, _ => Press.on(:back, force: 15)).is_empty()
+}
+
+test "a hint works if the dog is rethreaded while the plate is held" {
+  faint = each(Faint.all.filter(it => it.rig() != classic))
+  held = faint.press(0)?.plate() else Plate {}
+  expect spotted(faint.rig(), step => faint.press(step), from: held) == [faint]
+}
+
+test "a borrowed dog shows its faint, wherever the plate had been held" {
+  set_time_limit(120s)
+  faint = each(Faint.all.filter(it => it.rig() != classic))
+  held = Press.on(each(Peg.all)).plate()
+  expect spotted(faint.rig(), step => faint.press(step), from: held).has(faint)
+}
+
+test "a dog that's given back over a rising plate earns nothing" {
+  held = Press.on(each(Peg.all)).plate()
+  expect spotted(classic, _ => none, from: held).is_empty()
 }

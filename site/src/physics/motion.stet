@@ -60,10 +60,12 @@ pub type Motion {
   // The physics can't put a bead anywhere but where the puppet's joints say.
   claim is_threaded(@figure, @puppet)
 
-pub fn Motion.new(rig: Rig) -> Motion {
+// A standing dog. Over a pressed plate it hasn't settled, since it's about to fall.
+pub fn Motion.new(rig: Rig, plate: Plate = Plate {}) -> Motion {
   claim are_hips_joined(result.figure)
 
-  dog = Motion.posed(Puppet(rig, Plate {}, seated), anatomy.standing_body)
+  var dog = Motion.posed(Puppet(rig, plate, seated), anatomy.standing_body)
+  if plate != (Plate {}) { dog.steps_held = 0 }
   proof standing_joins_the_hips(dog.figure, dog.puppet)
   dog
 }
@@ -71,6 +73,15 @@ pub fn Motion.new(rig: Rig) -> Motion {
 pub fn Motion.posed(puppet: Puppet, body: Frame) -> Motion {
   figure = Figure(puppet, body)
   Motion { puppet, figure, earlier: figure, changes: no_changes }
+}
+
+// Puts another dog on the base, standing up. If the plate is pressed, that dog then falls.
+pub fn Motion.rethread(edit self, rig: Rig) {
+  // Changing the dog never moves the plate.
+  claim @puppet.plate == old @puppet.plate and @puppet.rig == rig
+  claim are_hips_joined(@figure)
+
+  self = Motion.new(rig, plate: @puppet.plate)
 }
 
 // A heap can go on creeping for ever, so it's taken to have settled after a few seconds.

@@ -18,7 +18,7 @@ const longest_frame_ms = 34.0
 const click_shown_ms = 100.0
 const steps_of_pressing = steps_per_second * 9 / 4
 
-pub var dog = Motion(workshop.design)
+pub var dog = first_dog()
 var clatter = Clatter()
 
 // The beads that have just clicked into their seats, and when.
@@ -40,6 +40,9 @@ pub live press: Press? = match @demonstration {
 }
 
 live goal = @press?.plate() else Plate {}
+
+// This is only for when the page opens, since its plate is at rest.
+fn first_dog() -> Motion { Motion(workshop.design) }
 
 pub fn demonstrate(shown: Faint) {
   hand.let_go()
@@ -64,7 +67,7 @@ task give_way_to_the_workshop {
 task rethread {
   restart on @rig
 
-  @dog = Motion(@rig)
+  @dog.rethread(@rig)
   @spotter = Spotter()
   @clatter = Clatter()
   @clicks = Map()
