@@ -15,7 +15,7 @@ pub fn write(rig: Rig) -> Text {
 pub fn parse(text: Str) -> Rig? {
   if text.size != bead_count + 8 { return none }
   var rig = copy classic
-  for bead in 0..bead_count { rig.shapes[bead] = try pick(Shape.all, text[bead]) }
+  for bead in 0..bead_count { rig.swap(bead, try pick(Shape.all, text[bead])) }
   for i, string in Limb.all { rig.tie(string, try pick(Peg.all, text[bead_count + i])) }
 
   rig.reroute(:neck, try pick(legs, text[bead_count + 6]))

@@ -13,3 +13,7 @@ test "a pattern that's cut short, too long or out of range is refused" {
   expect parse("é" + classic_pattern[2..]) is none
   expect parse(classic_pattern[..32] + "4") is none
 }
+
+test "a link that's been edited by hand can't swap the head" {
+  expect parse(classic_pattern[..19] + "0" + classic_pattern[20..]) == classic
+}

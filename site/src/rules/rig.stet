@@ -4,13 +4,15 @@ import ./beads { Bead, Leg, Limb, Shape, bead_count, head, limb_of }
 import ./length { Length }
 import ./plate { Peg, Plate }
 
-pub data Rig {
-  shapes: [Shape; bead_count],
-  pegs: [Peg; 6],
+pub type Rig {
+  pub readonly shapes: [Shape; bead_count],
+  pub readonly pegs: [Peg; 6],
   // The neck's and the tail's strings each have to climb through a leg to reach the body.
-  neck_leg: Leg,
-  tail_leg: Leg,
+  pub readonly neck_leg: Leg,
+  pub readonly tail_leg: Leg,
 }
+  // The head is carved, so nothing can give it another shape, not even a link.
+  claim @shapes[head] == :round
 
 // The dog as it comes out of the box.
 pub const classic = Rig {
@@ -101,6 +103,12 @@ pub fn Rig.swap(edit self, bead: Bead, shape: Shape) {
 }
 
 pub fn Rig.swap_all(edit self, limb: Limb, shape: Shape) {
+  claim every place in 0..bead_count {
+    @shapes[place] == if limb_of(place) == limb and place != head { shape } else { (old @shapes)[place] }
+  }
+
+  claim identical(self, Rig { ..old self, shapes: @shapes })
+
   for bead in limb.first..=limb.last { @swap(bead, shape) }
 }
 
