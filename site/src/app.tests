@@ -1,6 +1,7 @@
 import test_tabs { BrowserTab, becomes_true, css, open_tab, wait }
 import ./helpers {
-  all_taut, chest, head, height, is_standing, middle, open_muted, outlines, rump, slacks, tail_tip,
+  all_taut, bare_length, chest, head, height, is_standing, middle, open_muted, outlines, rump,
+  slacks, tail_tip,
 }
 
 with test_tabs
@@ -97,6 +98,7 @@ test "the gauges show the slack that each key gives" {
 }
 
 test "a light press at the back only drops the tail" {
+  set_time_limit(120s)
   tab = open_muted()
   tab.type("How hard to press", "15")
   tab.focus(css("#pad"))
@@ -104,6 +106,9 @@ test "a light press at the back only drops the tail" {
   wait(800ms)
   expect slacks(tab) == "taut, taut, 2.5 mm, 2.5 mm, taut, 3.1 mm"
   expect tab.attribute(css(".gauge.string-tail .taken"), "width") == "3.1"
+
+  // The string that shows between the tail's beads is that slack, a little foreshortened.
+  expect 2.5 < bare_length(tab, "tail") <= 3.1 and bare_length(tab, "neck") == 0.0
   expect height(tab, tail_tip) < 80.0 and height(tab, rump) > 60.0 and height(tab, head) > 95.0
 }
 
@@ -239,6 +244,23 @@ test "a retied string answers to its new peg, and a rerouted one holds its new l
   tab.type("Neck string runs up the", "left hind leg")
   wait(700ms)
   expect height(tab, chest) < 50.0
+}
+
+test "the tail's taut string stiffens whichever leg it's sent up" {
+  set_time_limit(120s)
+  tab = open_muted()
+  tab.click("Strings")
+  tab.type("Tail string runs up the", "right foreleg")
+  tab.click("Stay down")
+  tab.press_in(css("#pad"), "right")
+  wait(700ms)
+  expect slacks(tab) == "16.7 mm, 16.7 mm, taut, taut, 20.6 mm, taut"
+  expect bare_length(tab, "right_fore") == 0.0 and bare_length(tab, "neck") > 5.0
+  expect height(tab, chest) > 60.0
+
+  tab.click("Undo")
+  wait(700ms)
+  expect bare_length(tab, "right_fore") > 5.0 and height(tab, chest) < 42.0
 }
 
 test "a dog is kept after a reload, and is the same in another tab" {

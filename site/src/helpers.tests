@@ -37,6 +37,19 @@ pub fn is_standing(tab: BrowserTab) -> Bool {
   height(tab, head) > 95.0 and height(tab, rump) > 64.0 and height(tab, tail_tip) > 95.0
 }
 
+// How much of a string is drawn bare between beads, in millimeters on the paper.
+pub fn bare_length(tab: BrowserTab, string: Str) -> F64 {
+  var length = 0.0
+  for place in 1..=tab.count(css("#toy > g > *")) {
+    thread = css("#toy > g > :nth-child({place}) > .thread.string-{string}")
+    if tab.count(thread) == 0 { continue }
+    ends = paths.points(tab.attribute(thread, "d") else panic("not drawn"))
+    for i in 1..ends.size { length += (ends[i] - ends[i - 1]).length() }
+  }
+
+  length
+}
+
 // The gauges are for the left and right foreleg, the left and right hind leg, the neck and the
 // tail.
 pub fn slacks(tab: BrowserTab) -> Text { tab.texts(css(".gauge .amount")).join(", ") }
