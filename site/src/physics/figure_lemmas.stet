@@ -16,10 +16,6 @@ proof fn a_seated_leg_is_straight(figure: Figure, puppet: Puppet, leg: Leg) {
   require every bead in 0..bead_count { puppet.joints[bead].gap == 0 }
   claim identical(far_end(figure.beads[leg.last], leg.last), straight_top(leg))
 
-  prove every bead in 0..bead_count {
-    identical(figure.beads[bead], proper_seat(bead, figure.body, figure.beads))
-  }
-
   prove identical(figure.beads[leg.first], anatomy.paw_seat(leg))
   prove every bead in leg.first..leg.last {
     identical(figure.beads[bead + 1], past(figure.beads[bead], bead))
