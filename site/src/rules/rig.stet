@@ -104,7 +104,8 @@ pub fn Rig.swap(edit self, bead: Bead, shape: Shape) {
 
 pub fn Rig.swap_all(edit self, limb: Limb, shape: Shape) {
   claim every place in 0..bead_count {
-    @shapes[place] == if limb_of(place) == limb and place != head { shape } else { (old @shapes)[place] }
+    @shapes[place]
+      == if limb_of(place) == limb and place != head { shape } else { (old @shapes)[place] }
   }
 
   claim identical(self, Rig { ..old self, shapes: @shapes })
