@@ -4,15 +4,14 @@ import ./beads { Bead, Leg, Limb, Shape, bead_count, head, limb_of }
 import ./length { Length }
 import ./plate { Peg, Plate }
 
+// The head is carved, so nothing can give it another shape, not even a link.
 pub type Rig {
   pub readonly shapes: [Shape; bead_count],
   pub readonly pegs: [Peg; 6],
   // The neck's and the tail's strings each have to climb through a leg to reach the body.
   pub readonly neck_leg: Leg,
   pub readonly tail_leg: Leg,
-}
-  // The head is carved, so nothing can give it another shape, not even a link.
-  claim @shapes[head] == :round
+} where shapes[head] == :round
 
 // The dog as it comes out of the box.
 pub const classic = Rig {
@@ -98,6 +97,7 @@ pub fn Rig.swap(edit self, bead: Bead, shape: Shape) {
   }
 
   claim identical(self, Rig { ..old self, shapes: @shapes })
+  claim never panics
 
   if bead != head { @shapes[bead] = shape }
 }
