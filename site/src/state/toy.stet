@@ -74,7 +74,8 @@ task rethread {
 }
 
 task move {
-  run while @dog.puppet.plate != @goal or not @dog.is_settled()
+  // A demonstration is timed in steps, so it needs them even when the dog is still.
+  run while @demonstration is not none or @dog.puppet.plate != @goal or not @dog.is_settled()
 
   var last_frame = await Window.next_frame()
   var owed = step_ms / 2.0
