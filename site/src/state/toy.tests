@@ -1,6 +1,9 @@
-import test_tabs { BrowserTab, css, wait }
+import test_tabs { BrowserTab, becomes_true, css, wait }
+import ../drawing/camera { Camera, first_turn }
 import ../faints/faint { Faint }
-import ../helpers { all_taut, is_standing, open_muted, slacks }
+import ../faints/portraits { portrait }
+import ../helpers { all_taut, is_standing, middle, open_muted, slacks }
+import ../rules/beads { Limb }
 
 with test_tabs
 
@@ -36,4 +39,23 @@ test "however often a faint is picked, the dog is back on its feet soon after th
 
   wait(2s)
   expect is_at_rest(tab)
+}
+
+// Whether the head, the tip of the tail and the top of each leg are where the album has them.
+fn looks_like(tab: BrowserTab, shown: Faint) -> Bool {
+  pictured = portrait(shown).figure
+  Limb.all.all(limb => {
+    miss = middle(tab, limb.last) - Camera(first_turn).project(pictured.center(limb.last))
+    miss.x.hypot(miss.y) < 3.5
+  })
+}
+
+test "a heap that's picked while the dog is tipsy is still a heap" {
+  set_time_limit(120s)
+  tab = open_muted()
+  tab.set_frame_rate(30)
+  pick(tab, :tipsy)
+  wait(1s)
+  pick(tab, :heap)
+  expect becomes_true(2500ms, () => looks_like(tab, :heap))
 }
