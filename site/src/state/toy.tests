@@ -59,3 +59,14 @@ test "a heap that's picked while the dog is tipsy is still a heap" {
   pick(tab, :heap)
   expect becomes_true(2500ms, () => looks_like(tab, :heap))
 }
+
+test "a demonstration matches its picture, even if it cuts another short" {
+  set_time_limit(240s)
+  (earlier, shown) = (each(Faint.tipsy, Faint.heap), each(Faint.all))
+  tab = open_muted()
+  tab.set_frame_rate(30)
+  pick(tab, earlier)
+  wait(800ms)
+  pick(tab, shown)
+  expect becomes_true(2500ms, () => looks_like(tab, shown))
+}
