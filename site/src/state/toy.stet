@@ -26,16 +26,18 @@ pub var clicks = Map<Bead, F64>()
 
 var spotter = Spotter()
 
-// The faint that the page is showing off, and how many steps into it we are.
+// The faint that the page is showing off.
 pub var demonstration: Faint? = none
-var steps_shown = 0
+
+// How many steps into it we are, or none while the dog is still getting up from its last faint.
+var steps_shown: Int? = none
 
 pub live faint = @spotter.faint()
 pub live rig = @demonstration?.rig() else workshop.design
 
-pub live press: Press? = match @demonstration {
-  none => hand.press
-  some(shown) if @steps_shown < steps_of_pressing => shown.press(@steps_shown)
+pub live press: Press? = match (@demonstration, @steps_shown) {
+  (none, _) => hand.press
+  (some(shown), some(steps)) if steps < steps_of_pressing => shown.press(steps)
   else => none
 }
 
@@ -47,7 +49,7 @@ fn first_dog() -> Motion { Motion(workshop.design) }
 pub fn demonstrate(shown: Faint) {
   hand.let_go()
   @demonstration = shown
-  @steps_shown = 0
+  @steps_shown = none
   @spotter = Spotter()
 }
 
@@ -98,8 +100,19 @@ fn step() {
     @spotter.watch(@dog)
     if @faint is some(faint) { repertoire.add(faint) }
   } else {
-    @steps_shown += 1
-    if @steps_shown > steps_of_pressing and @dog.puppet.plate == Plate {} { @demonstration = none }
+    follow_demonstration()
+  }
+}
+
+fn follow_demonstration() {
+  is_plate_home = @dog.puppet.plate == Plate {}
+  if @steps_shown is some(steps) {
+    @steps_shown = steps + 1
+    if steps >= steps_of_pressing and is_plate_home { @demonstration = none }
+  } else if is_plate_home {
+    // The same press gives another faint from another pose, so this begins with a still dog.
+    @dog.rethread(@rig)
+    @steps_shown = 0
   }
 }
 
