@@ -46,3 +46,62 @@ test "a tab that slept through a change to the dog doesn't save over it" {
   tab.click("Tail: swap all")
   expect tab.is_visible("Tail, bead 1: drum") and tab.is_visible("Neck, bead 1: drum")
 }
+
+// The dog that's on show, as its link.
+fn dog_in(tab: BrowserTab) -> Text {
+  tab.click("Copy link")
+  tab.copied() else panic("nothing was copied")
+}
+
+type Step =
+  | change_here
+  | change_elsewhere
+  | change_while_asleep
+  | change_a_link
+  | reset_a_link
+  | leave_a_link
+
+test "whatever is done in this tab or another, Undo leads back to every dog that was made" {
+  set_time_limit(240s)
+  tab = open_muted()
+  tab.click("Beads")
+  tab.click("Tail: swap all")
+  var made: List<Text> = [dog_in(tab)]
+
+  for i, step in [each(Step.all), each(Step.all)] {
+    swap = if i == 0 { "Neck: swap all" } else { "Left foreleg: swap all" }
+    if step is :change_a_link | :reset_a_link | :leave_a_link {
+      tab.visit(link)
+      tab.click("Beads")
+    }
+
+    match step {
+      :change_here | :change_a_link => {
+        tab.click(swap)
+        made.push(dog_in(tab))
+      }
+      :change_elsewhere => {
+        other = open_tab("/")
+        other.click("Beads")
+        other.click(swap)
+        made.push(dog_in(other))
+        other.close()
+      }
+      :change_while_asleep => sleep_through(tab, other => {
+        other.click(swap)
+        made.push(dog_in(other))
+      })
+      :reset_a_link => tab.click("Original dog")
+      :leave_a_link => tab.click("Undo")
+    }
+  }
+
+  tab.reload()
+  var found: List<Text> = [dog_in(tab)]
+  while tab.is_enabled("Undo") {
+    tab.click("Undo")
+    found.push(dog_in(tab))
+  }
+
+  for dog in made { expect found.has(dog) }
+}
