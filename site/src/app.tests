@@ -270,10 +270,14 @@ test "a dog is kept after a reload, and is the same in another tab" {
   other = open_tab("/")
   other.click("Beads")
   other.click("Neck: swap all")
-  expect tab.is_visible("Neck, bead 1: drum") and tab.is_disabled("Undo")
+  expect tab.is_visible("Neck, bead 1: drum")
   tab.reload()
   tab.click("Beads")
   expect tab.is_visible("Neck, bead 1: drum") and tab.is_visible("Tail, bead 5: drum")
+
+  // The tabs share their steps too, so Undo takes back the latest and no more.
+  tab.click("Undo")
+  expect other.is_visible("Neck, bead 1: round") and other.is_visible("Tail, bead 5: drum")
 }
 
 test "a link shows the sender's dog, and Undo gets the friend's own back" {
@@ -293,7 +297,11 @@ test "a link shows the sender's dog, and Undo gets the friend's own back" {
   expect tab.address() == "/"
   tab.click("Undo")
   tab.click("Undo")
-  expect tab.is_visible("Tail, bead 1: cone") and tab.is_disabled("Undo")
+  expect tab.is_visible("Tail, bead 1: cone")
+  tab.click("Undo")
+  expect tab.is_visible("Tail, bead 1: drum")
+  tab.click("Undo")
+  expect tab.is_visible("Tail, bead 1: round") and tab.is_disabled("Undo")
 }
 
 test "just looking at a link, or at a broken one, leaves the saved dog alone" {

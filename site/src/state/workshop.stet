@@ -2,23 +2,23 @@
 import browser
 import router
 import storage
-import extra/undo
 import widgets/toasts
 import ../rules/pattern
 import ../rules/beads { Bead, Leg, Limb, Shape }
+import ../rules/kennel { Kennel }
 import ../rules/plate { Peg }
 import ../rules/rig { Rig, classic }
 
-var history = undo.History<Rig>.new()
-
-live saved = storage.slot("dog", "", on.outside_change: @history.clear())
-live own = pattern.parse(@saved.value) else classic
+// The page's first version saved a dog by itself, and a kennel begins with that one.
+live first = storage.slot("dog", pattern.write(classic))
+live saved = storage.slot("kennel", Kennel(@first.value))
+live own = dog_of(@saved.value)
 
 // A dog from a link is only visiting, and isn't saved until it's changed.
 live visitor = pattern.parse(router.query("dog") else "")
 
 pub live design = @visitor else @own
-pub live can_undo = @history.can_undo() or @design != @own
+pub live can_undo = not @saved.value.earlier.is_empty() or @design != @own
 
 pub fn swap(bead: Bead, shape: Shape) { change((edit it) => it.swap(bead, shape)) }
 pub fn swap_all(limb: Limb, shape: Shape) { change((edit it) => it.swap_all(limb, shape)) }
@@ -27,22 +27,31 @@ pub fn reroute(string: Limb, leg: Leg) { change((edit it) => it.reroute(string, 
 pub fn adopt(other: Rig) { change((edit it) => it = other) }
 
 pub fn take_back() {
-  var earlier = copy @own
-  if @design == @own { @history.undo(edit earlier) }
-  keep(earlier)
+  seen = @saved.value.dog
+  if @design == @own { @saved.change(it => it.take_back(seen)) }
+  end_visit()
 }
 
-fn change(alter: fn(edit Rig)) {
+fn change(alter: pure fn(edit Rig)) {
   var next = copy @design
   alter(edit next)
   if next == @design { return }
-  if @design != @own { @history.record(@own) }
-  @history.record(@design)
-  keep(next)
+
+  // Another tab may have saved a newer dog than this one has heard of, and that's the one to alter.
+  guest = @visitor
+  @saved.change(it => {
+    var dog = copy (guest else dog_of(it))
+    it.keep(pattern.write(dog))
+    alter(edit dog)
+    it.keep(pattern.write(dog))
+  })
+
+  end_visit()
 }
 
-fn keep(dog: Rig) {
-  @saved.set(pattern.write(dog))
+fn dog_of(kept: Kennel) -> Rig { pattern.parse(kept.dog) else classic }
+
+fn end_visit() {
   if @visitor is not none { router.replace("/") }
 }
 

@@ -47,10 +47,48 @@ test "a tab that slept through a change to the dog doesn't save over it" {
   expect tab.is_visible("Tail, bead 1: drum") and tab.is_visible("Neck, bead 1: drum")
 }
 
-// The dog that's on show, as its link.
+test "a tab that slept through a change can't undo it unseen" {
+  tab = open_muted()
+  tab.click("Beads")
+  tab.click("Tail: swap all")
+  sleep_through(tab, other => other.click("Neck: swap all"))
+  tab.click("Undo")
+  expect tab.is_visible("Neck, bead 1: drum")
+  tab.click("Undo")
+  expect tab.is_visible("Neck, bead 1: round") and tab.is_visible("Tail, bead 1: drum")
+}
+
+test "a dog that the page's first version saved is still there, and Undo goes back to it" {
+  tab = open_blank_tab()
+  tab.store(:local, "sound", "false")
+  tab.store(:local, "dog", `"212121212121212111114444482641503"`)
+  tab.visit("/")
+  tab.click("Beads")
+  expect tab.is_visible("Tail, bead 1: drum") and tab.is_disabled("Undo")
+  tab.click("Original dog")
+  tab.reload()
+  tab.click("Beads")
+  expect tab.is_visible("Tail, bead 1: round")
+  tab.click("Undo")
+  expect tab.is_visible("Tail, bead 1: drum") and tab.is_disabled("Undo")
+}
+
+test "with no room to save, the dog can still be changed and changed back" {
+  tab = open_muted()
+  tab.set_storage_full(true)
+  tab.click("Beads")
+  tab.click("Tail: swap all")
+  tab.click("Neck: swap all")
+  expect tab.is_visible("Tail, bead 1: drum") and tab.is_visible("Neck, bead 1: drum")
+  expect tab.is_visible("Your changes couldn't be saved on this device.")
+  tab.click("Undo")
+  expect tab.is_visible("Tail, bead 1: drum") and tab.is_visible("Neck, bead 1: round")
+}
+
+// The pattern of the dog that's on show.
 fn dog_in(tab: BrowserTab) -> Text {
   tab.click("Copy link")
-  tab.copied() else panic("nothing was copied")
+  tab.copied()?.cut('=').1 else panic("no link was copied")
 }
 
 type Step =
