@@ -45,3 +45,42 @@ test "a key keeps the plate down while the mouse turns the toy" {
   wait(100ms)
   expect thumb(tab) == "100 0"
 }
+
+// These go down in this order, on top of a key that's held.
+table Finger | target: Str | x: F64 | y: F64 | press: Str? {
+  on_map     | "#pad svg"  | -120.0 | 0.0    | "-100 0"
+  on_wall    | "#toy"      | -60.0  | -90.0  | none
+  on_base    | "#toy"      | 0.0    | 40.0   | "0 0"
+  on_table   | "#toy"      | 75.0   | 50.0   | none
+}
+
+test "whichever fingers lift, the latest that's left on the plate presses it, and a drag turns it" {
+  set_time_limit(240s)
+  tab = open_muted()
+  tab.set_frame_rate(10)
+  tab.key_down("right")
+  for first in Finger.all {
+    for second in Finger.all.filter(it => it != first) {
+      for it in Finger.all {
+        tab.finger_down(css(it.target), it.x, it.y, finger: Int(it) + 1)
+      }
+
+      for it in [first, second] { tab.finger_up(finger: Int(it) + 1) }
+
+      left = Finger.all.filter(it => it != first and it != second)
+      expect thumb(tab) == (left.filter_map(it => it.press).last() else "100 0")
+      if left.last_where(it => it.press is none) is some(it) {
+        expect turns_the_toy(tab, () => {
+          tab.finger_move(css(it.target), it.x + 5.0, it.y, finger: Int(it) + 1)
+        })
+      }
+
+      for it in left { tab.finger_up(finger: Int(it) + 1) }
+      expect thumb(tab) == "100 0"
+    }
+  }
+
+  tab.key_up("right")
+  wait(100ms)
+  expect thumb(tab) == "off"
+}
