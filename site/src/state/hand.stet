@@ -12,8 +12,10 @@ table Key | code: Str    | forward: F64 | rightward: F64 {
   up      | "ArrowUp"    | 0.0          | -1.5
 }
 
-// The pointer that's on the plate. If there are two, the later one takes over.
-var pointer: Int? = none
+data Pointer { id: Int, at: Press }
+
+// The pointers that are on the plate. The latest one presses it, until it lifts.
+var pointers: List<Pointer> = []
 var keys: List<Key> = []
 var spot: Press? = none
 var has_just_begun = false
@@ -30,8 +32,9 @@ pub live press: Press? = @spot.map(it => Press { ..it, force: @force })
 
 pub fn put_down(id: Int, at: Press) {
   sound.allow()
-  @pointer = id
-  @spot = at
+  @pointers.retain(it => it.id != id)
+  @pointers.push(Pointer { id, at })
+  follow()
   linger()
 }
 
@@ -42,17 +45,19 @@ action linger() {
   @has_just_begun = true
   await sleep(90ms)
   @has_just_begun = false
-  follow_keys()
+  follow()
 }
 
 pub fn slide(id: Int, to: Press) {
-  if @pointer == id { @spot = to }
+  i = @pointers.find_where(it => it.id == id) else return
+  @pointers[i].at = to
+  follow()
 }
 
 pub fn lift(id: Int) {
-  if @pointer != id { return }
-  @pointer = none
-  follow_keys()
+  i = @pointers.find_where(it => it.id == id) else return
+  _ = @pointers.remove(i)
+  follow()
 }
 
 pub fn key_down(event: KeyEvent) {
@@ -64,24 +69,26 @@ pub fn key_down(event: KeyEvent) {
     linger()
   }
 
-  follow_keys()
+  follow()
 }
 
 pub fn key_up(event: KeyEvent) {
   @keys.retain(key => key.code != event.key)
 
   // Two keys never come up together, and the latch should keep the place between them.
-  if not @is_latched { follow_keys() }
+  if not @is_latched { follow() }
 }
 
 pub fn drop_keys() {
   @keys = []
-  follow_keys()
+  follow()
 }
 
-fn follow_keys() {
-  if @pointer is not none { return }
-  if not @keys.is_empty() {
+// Presses the plate wherever it's being held.
+fn follow() {
+  if @pointers.last() is some(pointer) {
+    @spot = pointer.at
+  } else if not @keys.is_empty() {
     count = F64(@keys.size)
     @spot = Press.at(@keys.sum(key => key.forward) / count, @keys.sum(key => key.rightward) / count)
   } else if not @is_latched and not @has_just_begun {
@@ -91,7 +98,7 @@ fn follow_keys() {
 
 // Takes the hand off the plate, even if it's latched.
 pub fn let_go() {
-  @pointer = none
+  @pointers = []
   @keys = []
   @spot = none
 }
@@ -100,7 +107,7 @@ pub fn set_force(percent: Percent) { @force = percent }
 
 pub fn set_latch(is_on: Bool) {
   @is_latched = is_on
-  follow_keys()
+  follow()
 }
 
 pub fn turn_by(angle: F64) { @turn += angle }
@@ -109,7 +116,7 @@ pub fn turn_by(angle: F64) { @turn += angle }
 task let_go_on_leaving {
   loop {
     await Window.wait_for(["blur"])
-    @pointer = none
+    @pointers = []
     drop_keys()
   }
 }

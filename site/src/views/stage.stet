@@ -12,7 +12,8 @@ import ../physics/anatomy
 const radians_per_pixel = 0.01
 
 pub view Stage() {
-  var turning_pointer: Int? = none
+  // The pointers that are dragging the picture. The latest one turns the toy, until it lifts.
+  var dragging: List<Int> = []
   live viewpoint = Camera(hand.turn)
 
   <svg
@@ -20,14 +21,16 @@ pub view Stage() {
     viewBox="-100 -124 200 208"
     role="img"
     aria-label="A collie made of wooden beads"
-    on.pointerdown={if event.button == 0 { @turning_pointer = event.id }}
-    on.pointermove={if @turning_pointer == event.id { hand.turn_by(-event.dx * radians_per_pixel) }}
+    // Otherwise the focus would leave the plate, which lets go of any keys that are held.
+    on.mousedown.prevent={}
+    on.pointerdown={if event.button == 0 { @dragging.push(event.id) }}
+    on.pointermove={if @dragging.last() == event.id { hand.turn_by(-event.dx * radians_per_pixel) }}
     on.pointerup={
-      @turning_pointer = none
+      @dragging.retain(id => id != event.id)
       // Handling the toy shouldn't take the keyboard away from the plate.
       if not event.touch { Window.focus("pad") }
     }
-    on.pointercancel={@turning_pointer = none}
+    on.pointercancel={@dragging.retain(id => id != event.id)}
   >
     <Table/>
     <g class.sprung={toy.dog.puppet.plate == Plate {} and not toy.dog.is_settled()}>
