@@ -84,3 +84,33 @@ test "whichever fingers lift, the latest that's left on the plate presses it, an
   wait(100ms)
   expect thumb(tab) == "off"
 }
+
+fn open_latched() -> BrowserTab {
+  tab = open_muted()
+  tab.set_frame_rate(10)
+  tab.click("Stay down")
+  tab.focus(css("#pad"))
+  tab
+}
+
+test "the latch keeps the place between two keys, though one repeats before it comes up" {
+  tab = open_latched()
+  tab.key_down("right")
+  tab.key_down("down")
+  wait(200ms)
+  tab.key_up("right")
+  tab.key_repeat("down")
+  tab.key_up("down")
+  expect thumb(tab) == "71 71"
+}
+
+test "the latch keeps the place between two keys that are only tapped" {
+  tab = open_latched()
+  tab.key_down("right")
+  tab.key_down("down")
+  wait(80ms)
+  tab.key_up("right")
+  wait(20ms)
+  tab.key_up("down")
+  expect thumb(tab) == "71 71"
+}
