@@ -114,3 +114,41 @@ test "the latch keeps the place between two keys that are only tapped" {
   tab.key_up("down")
   expect thumb(tab) == "71 71"
 }
+
+// A key that's picked goes down if it's up, and up if it's down.
+type Stroke = right | down | space | repeat | pause
+type Strokes = List<Stroke> where it.size <= 12
+
+test "under the latch, the press only moves when another key goes down" (strokes: Strokes) {
+  set_time_limit(120s)
+  tab = open_latched()
+  var held = List<Stroke>()
+  for stroke in [Stroke.right, Stroke.down] + strokes {
+    before = thumb(tab)
+    if stroke == :pause {
+      wait(100ms)
+    } else if stroke == :repeat {
+      if held.last() is some(key) { tab.key_repeat(key.name) }
+    } else if held.has(stroke) {
+      held.retain(key => key != stroke)
+      tab.key_up(stroke.name)
+    } else {
+      held.push(stroke)
+      tab.key_down(stroke.name)
+      expect thumb(tab) == place_between(held.has(:right), held.has(:down), held.has(:space))
+      continue
+    }
+
+    expect thumb(tab) == before
+  }
+}
+
+table place_between(right: Bool, down: Bool, space: Bool) -> Str {
+  true  | true  | true  => "50 50"
+  true  | true  | false => "71 71"
+  true  | false | true  => "75 0"
+  true  | false | false => "100 0"
+  false | true  | true  => "0 75"
+  false | true  | false => "0 100"
+  false | false | _     => "0 0"
+}
