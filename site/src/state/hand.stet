@@ -45,7 +45,7 @@ action linger() {
   @has_just_begun = true
   await sleep(90ms)
   @has_just_begun = false
-  follow()
+  ease_off()
 }
 
 pub fn slide(id: Int, to: Press) {
@@ -64,18 +64,19 @@ pub fn key_down(event: KeyEvent) {
   key = Key.all.first_where(it => it.code == event.key) else return
   if event.alt or event.ctrl or event.meta { return }
   event.prevent_default()
-  if not @keys.has(key) {
-    @keys.push(key)
-    linger()
-  }
-
+  if @keys.has(key) { return }
+  @keys.push(key)
+  linger()
   follow()
 }
 
 pub fn key_up(event: KeyEvent) {
   @keys.retain(key => key.code != event.key)
+  ease_off()
+}
 
-  // Two keys never come up together, and the latch should keep the place between them.
+// Two keys never come up together, and the latch should keep the place between them.
+fn ease_off() {
   if not @is_latched { follow() }
 }
 
