@@ -402,3 +402,15 @@ test "random fiddling breaks nothing" {
   tab.set_frame_rate(10)
   tab.run_random_steps(40)
 }
+
+test "trying out a change on the base leaves its drawer where it was" {
+  set_time_limit(120s)
+  tab = open_muted()
+  tab.resize(1280, 520)
+  tab.click("Strings")
+  tab.scroll_by(css("aside"), 0.0, 400.0)
+  before = tab.bounding_box("Tie to the back peg")
+  tab.click(css("#base"))
+  wait(100ms)
+  expect tab.bounding_box("Tie to the back peg") == before and tab.is_focused(css("#pad"))
+}
