@@ -1,4 +1,5 @@
 // The toy on its table. Its base can be pressed, and a drag anywhere else turns it round.
+import browser
 import ../drawing/camera { Camera }
 import ../drawing/picture
 import ../drawing/works
@@ -27,8 +28,7 @@ pub view Stage() {
     on.pointermove={if @dragging.last() == event.id { hand.turn_by(-event.dx * radians_per_pixel) }}
     on.pointerup={
       @dragging.retain(id => id != event.id)
-      // Handling the toy shouldn't take the keyboard away from the plate.
-      if not event.touch { Window.focus("pad") }
+      if not event.touch { give_keys_to_the_plate() }
     }
     on.pointercancel={@dragging.retain(id => id != event.id)}
   >
@@ -54,6 +54,12 @@ pub view Stage() {
       on.contextmenu.prevent={}
     />
   </svg>
+}
+
+// The plate's map may be out of sight, above a drawer that's being used.
+fn give_keys_to_the_plate() {
+  pad = document.get_element_by_id("pad") else panic("the plate's map is always drawn")
+  pad.focus(prevent_scroll: true)
 }
 
 view Table() {
