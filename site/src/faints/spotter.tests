@@ -58,3 +58,10 @@ test "a dog that's given back over a rising plate earns nothing" {
   held = Press.on(each(Peg.all)).plate()
   expect spotted(classic, _ => none, from: held).is_empty()
 }
+
+test "forelegs of drums are stubborn under the press that the base gives for a bow" {
+  // This is the base's right edge when the page opens, with the nose turned a little toward us.
+  under_the_nose = Press { forward: 93, rightward: -37 }
+  expect spotted(classic, _ => under_the_nose) == [:bow]
+  expect spotted(Faint.mule.rig(), _ => under_the_nose) == [:mule]
+}
