@@ -1,3 +1,4 @@
+import math { tau }
 import ../rules/plate { Peg, Plate, Press }
 import ../rules/rig { Rig, classic }
 
@@ -64,4 +65,17 @@ test "forelegs of drums are stubborn under the press that the base gives for a b
   under_the_nose = Press { forward: 93, rightward: -37 }
   expect spotted(classic, _ => under_the_nose) == [:bow]
   expect spotted(Faint.mule.rig(), _ => under_the_nose) == [:mule]
+}
+
+// The button turns the toy by an eighth, so the base's edge can be a sixteenth from either end.
+test "a hint for the nose or the tail works from the nearest edge of the base" {
+  set_time_limit(120s)
+  faint = each(Faint.all.filter(it => it.press(0)?.forward != 0))
+  askew = each(-tau / 16.0, tau / 16.0)
+  seen = spotted(faint.rig(), step => faint.press(step).map(it => Press {
+    ..Press.at(F64(it.forward) * askew.cos(), F64(it.forward) * askew.sin()),
+    force: it.force,
+  }))
+
+  expect seen == [faint]
 }
