@@ -9,6 +9,9 @@ import ./faint { Faint }
 // A pose has to last this long, so that it doesn't count when the dog is only falling through it.
 const steps_to_hold = steps_per_second * 2 / 5
 
+// A bow from the edge of the base, which is seldom right under the nose, gives each foreleg this.
+const folding_slack = 12 * mm
+
 const wag_stroke = 10.0
 const strokes_in_a_wag = 5
 const steps_between_strokes = steps_per_second * 2 / 3
@@ -74,7 +77,7 @@ fn pose_of(dog: Motion) -> Faint? {
 }
 
 fn standing_pose(dog: Motion) -> Faint? {
-  loose_legs = legs.count(leg => dog.puppet.rig.leg_slack(leg, dog.puppet.plate) > 14 * mm)
+  loose_legs = legs.count(leg => dog.puppet.rig.leg_slack(leg, dog.puppet.plate) > folding_slack)
   if loose_legs >= 2 { return :mule }
   if dog.figure.face().turn.rotate(forward).y > -0.45 { return none }
   if dog.figure.crown(Limb.tail.last).y < 35.0 { :hangdog } else { :nod }
