@@ -46,6 +46,11 @@ pub fn Plate.slack(self, peg: Peg) -> Length {
 // Where the plate is one step of the physics later. It slows down as it arrives, so that the last
 // beads can be seen to drop into their seats.
 pub fn Plate.toward(self, goal: Plate) -> Plate {
+  // It never overshoots or strays, and never sticks short of its goal.
+  claim is_between(result.depth, @depth, goal.depth)
+  claim is_between(result.pitch, @pitch, goal.pitch) and is_between(result.roll, @roll, goal.roll)
+  claim result != self or self == goal
+
   (depth, pitch, roll) = (goal.depth - @depth, goal.pitch - @pitch, goal.roll - @roll)
   distance = depth.abs() + max(pitch.abs(), roll.abs())
   stride = (distance / 9).clamp(mm / 30, mm / 2)
@@ -56,6 +61,8 @@ pub fn Plate.toward(self, goal: Plate) -> Plate {
     roll: @roll + roll * stride / distance,
   }
 }
+
+spec fn is_between(value: Int, a: Int, b: Int) -> Bool { min(a, b) <= value <= max(a, b) }
 
 // A thumb on the plate.
 pub data Press { forward: Offset = 0, rightward: Offset = 0, force: Percent = 100 }
@@ -99,4 +106,12 @@ pub proof fn an_edge_loosens_only_its_own_side(pressed: Peg, force: Percent, peg
   spec slack = Press.on(pressed, force: force).plate().slack(peg)
   claim if nearness > 0 and force > 0 { slack > 0 }
   claim if nearness < 0 { slack == 0 }
+}
+
+// Much the same goes for a thumb anywhere near the edge, between the pegs or a little inside them.
+pub proof fn near_an_edge_the_far_side_stays_taut(press: Press, peg: Peg) {
+  spec reach = press.forward * press.forward + press.rightward * press.rightward
+  spec nearness = press.forward * peg.forward + press.rightward * peg.rightward
+  claim if nearness >= 0 and press.force > 0 { press.plate().slack(peg) > 0 }
+  claim if reach >= 90 * 90 and nearness <= -80 * 100 { press.plate().slack(peg) == 0 }
 }
