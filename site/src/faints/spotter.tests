@@ -33,9 +33,13 @@ test "a hint still works if the thumb is a little off" {
   expect seen.has(faint)
 }
 
-test "a full press on the original dog never gives a faint that takes rethreading" {
+test "a full press on one of the original dog's pegs gives no faint whose hint rethreads it" {
   peg = each(Peg.all)
   expect spotted(classic, _ => Press.on(peg)).all(faint => faint.rig() == classic)
+}
+
+test "a faint counts however it's reached, as when the original dog rolls off the lid" {
+  expect spotted(classic, _ => Press { rightward: 80 }).has(:keel)
 }
 
 test "a tail that just droops isn't wagging" {

@@ -17,7 +17,7 @@ pub view Album() {
     } else if repertoire.found.size == Faint.all.size {
       "That's the whole repertoire. Good dog! There are plenty more faints that have no name yet."
     } else {
-      "Pick a faint to watch it, and then earn its picture by doing it yourself. The last five take some rethreading."
+      "Pick a faint to watch it, and then earn its picture by doing it yourself. The hints for the last five rethread the dog."
     }
   </p>
   <div class="album">
