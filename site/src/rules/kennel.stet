@@ -1,5 +1,5 @@
-// What the browser keeps: this person's dog, and the ones that it replaced, all as patterns. They're
-// saved together, so that a link or another tab can't leave a dog out of Undo's reach.
+// What the browser keeps: this person's dog, and the ones that it replaced, all as patterns.
+// They're saved together, so that a link or another tab can't leave a dog out of Undo's reach.
 import json { Json }
 
 const undo_limit = 1000
