@@ -152,3 +152,17 @@ table place_between(right: Bool, down: Bool, space: Bool) -> Str {
   false | true  | false => "0 100"
   false | false | _     => "0 0"
 }
+
+test "the keys press the plate straight after a click on a faint" {
+  (key, place) = each(("space", "0 0"), ("left", "-100 0"))
+  tab = open_muted()
+  tab.click("Deep bow")
+  tab.key_down(key)
+  expect thumb(tab) == place and tab.count(css(".caption p")) == 0
+}
+
+test "a faint that's picked by keyboard plays, and keeps the focus" {
+  tab = open_muted()
+  tab.press_in("Deep bow", each("space", "enter"))
+  expect tab.is_visible("Watch") and tab.is_focused("Deep bow")
+}

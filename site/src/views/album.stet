@@ -6,6 +6,7 @@ import ../faints/portraits { portrait }
 import ../state/repertoire
 import ../state/toy
 import ./dog { Dog }
+import ./pad { give_keys_after }
 
 var chosen: Faint? = none
 
@@ -31,6 +32,7 @@ pub view Album() {
         on.click={
           @chosen = faint
           toy.demonstrate(faint)
+          give_keys_after(event)
         }
       >
         <Portrait faint={faint} is_found={is_found}/>

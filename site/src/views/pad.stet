@@ -1,4 +1,5 @@
 // The plate as a map, with the dog's nose to the right. It can be pressed anywhere.
+import browser
 import math { tau }
 import ../rules/beads { Limb }
 import ../rules/plate { Peg, Press }
@@ -32,6 +33,17 @@ pub view Pad() {
       }
     </PlateMap>
   </div>
+}
+
+// The plate's map may be out of sight, above a drawer that's being used.
+pub fn give_keys_to_the_plate() {
+  pad = document.get_element_by_id("pad") else panic("the plate's map is always drawn")
+  pad.focus(prevent_scroll: true)
+}
+
+// Someone who picks a tile by keyboard keeps their place among the tiles.
+pub fn give_keys_after(click: PointerEvent) {
+  if click.click_count > 0 { give_keys_to_the_plate() }
 }
 
 fn spot_under(event: PointerEvent) -> Press {

@@ -1,5 +1,4 @@
 // The toy on its table. Its base can be pressed, and a drag anywhere else turns it round.
-import browser
 import ../drawing/camera { Camera }
 import ../drawing/picture
 import ../drawing/works
@@ -8,6 +7,7 @@ import ../state/hand
 import ../state/toy
 import ./base { Base }
 import ./dog { Dog }
+import ./pad { give_keys_to_the_plate }
 import ../physics/anatomy
 
 const radians_per_pixel = 0.01
@@ -54,12 +54,6 @@ pub view Stage() {
       on.contextmenu.prevent={}
     />
   </svg>
-}
-
-// The plate's map may be out of sight, above a drawer that's being used.
-fn give_keys_to_the_plate() {
-  pad = document.get_element_by_id("pad") else panic("the plate's map is always drawn")
-  pad.focus(prevent_scroll: true)
 }
 
 view Table() {
