@@ -9,17 +9,7 @@ fn act_out(faint: Faint) -> Motion {
 }
 
 // scripts/portraits.sh calls this for each line of the file.
-fn still_of(faint: Faint) -> Text {
-  dog = act_out(faint)
-  (at, spin) = (dog.figure.body.at, dog.figure.body.turn.to_rotation_vector())
-  var body = [at.x, at.y, at.z, spin.x, spin.y, spin.z]
-  for edit number in body { number = number.round_to(3) }
-
-  json.encode(Still {
-    body,
-    joints: dog.puppet.joints.map(it => (it.gap, it.rock, it.heading.round_to(3))),
-  })
-}
+fn still_of(faint: Faint) -> Text { json.encode(Still(act_out(faint))) }
 
 test "each portrait shows what the physics does, or else run scripts/portraits.sh" {
   faint = each(Faint.all)

@@ -3,7 +3,7 @@
 // word.
 import ../rules/beads { bead_count, head }
 import ../rules/length { to_mm }
-import ../rules/plate { Percent, Plate }
+import ../rules/plate { Percent, Plate, Press }
 import ../rules/puppet { Joint, Puppet, seated }
 import ../rules/rig { Rig }
 import ./anatomy { build }
@@ -87,6 +87,17 @@ pub fn Motion.rethread(edit self, rig: Rig) {
 // A heap can go on creeping for ever, so it's taken to have settled after a few seconds.
 pub fn Motion.is_settled(self) -> Bool {
   @steps_held >= steps_per_second * (if @puppet.plate == Plate {} { 1 } else { 5 })
+}
+
+pub fn Motion.is_resting(self, goal: Plate) -> Bool { @puppet.plate == goal and @is_settled() }
+
+// Takes a step under this thumb. A dog that has settled is held still, even if the steps go on.
+pub fn Motion.follow(edit self, thumb: Press?) {
+  spec aim = if thumb is some(press) { press.plate() } else { Plate {} }
+  claim @puppet.plate == (old @puppet.plate).toward(aim) and @puppet.rig == old @puppet.rig
+
+  goal = thumb?.plate() else Plate {}
+  if not @is_resting(goal) { @step(goal) }
 }
 
 // Moves the plate a step toward `goal`, and lets the dog follow.

@@ -1,5 +1,5 @@
 import ../rules/beads { Limb, Shape, legs }
-import ../rules/plate { Peg, Press }
+import ../rules/plate { Peg }
 import ../rules/rig { classic }
 
 type Steps = Int where 1 <= it <= 60
@@ -94,4 +94,31 @@ test "a heap that's stood right up leaves the plate down, and falls again" {
 
   hold(edit motion, plate)
   expect motion.figure.body.at.y < 22.0
+}
+
+test "five seconds after the plate stops, the dog is held still until the thumb moves" {
+  set_time_limit(120s)
+  var motion = Motion(classic)
+  for _ in 0..6 * steps_per_second { motion.follow(Press.on(:right)) }
+
+  settled = copy motion
+  motion.follow(Press.on(:right))
+  expect motion == settled
+  motion.follow(none)
+  expect motion.puppet.plate != settled.puppet.plate
+}
+
+// A handmade link can move the thumb anywhere at every step, even outside the ring of pegs.
+test "any dog survives a thumb that no hand could make" (
+  rig: Rig,
+  thumbs: [Press?; 7],
+  steps: Steps,
+) {
+  set_time_limit(120s)
+  var motion = Motion(rig)
+  for i in 0..140 {
+    motion.follow(thumbs[i / steps % 7])
+    expect_in_one_piece(motion.figure)
+    expect_within_slack(motion)
+  }
 }

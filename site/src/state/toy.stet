@@ -77,7 +77,7 @@ task rethread {
 
 task move {
   // A demonstration is timed in steps, so it needs them even when the dog is still.
-  run while @demonstration is not none or @dog.puppet.plate != @goal or not @dog.is_settled()
+  run while @demonstration is not none or not @dog.is_resting(@goal)
 
   var last_frame = await Window.next_frame()
   var owed = step_ms / 2.0
@@ -95,7 +95,7 @@ task move {
 }
 
 fn step() {
-  @dog.step(@goal)
+  @dog.follow(@press)
   if @demonstration is none {
     @spotter.watch(@dog)
     if @faint is some(faint) { repertoire.add(faint) }
