@@ -36,3 +36,6 @@ button.tile {
 
 button.tile:hover { box-shadow: inset 0 0 0 2px #c9a56d; }
 button.tile[aria-pressed="true"] { box-shadow: inset 0 0 0 2px var(--primary); }
+
+/* A trick's name shows just as it was typed, and wraps even if it's all one word. */
+.trick-name { white-space: pre-wrap; overflow-wrap: anywhere; }

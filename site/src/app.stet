@@ -7,14 +7,18 @@ import ./physics/motion { Motion }
 import ./state/hand
 import ./state/sound
 import ./state/toy
+import ./tricks/recording
 import ./views/caption { Caption }
 import ./views/controls { Controls }
 import ./views/dog { Varnishes }
 import ./views/drawers { Drawers }
 import ./views/stage { Stage }
+import ./views/take_timer { TakeTimer }
 
-// A new Motion comes with a new plate, so the page has to change its dog by `rethread`.
-claim never uses Motion.posed except [toy.first_dog, Motion.rethread, portraits.portrait]
+// A new Motion comes with a new plate, so the page has to change its dog by `rethread`. The last
+// exception only draws a trick's picture, and hands no Motion back.
+claim never uses Motion.posed
+  except [toy.first_dog, Motion.rethread, portraits.portrait, recording.layers]
 
 view Page() {
   <main on.pointerup={sound.allow()} on.keydown={sound.allow()}>
@@ -45,6 +49,7 @@ view Page() {
           <Icon name={if sound.is_on { icons.volume_2 } else { icons.volume_x }}/>
         </button>
       </div>
+      <TakeTimer/>
     </section>
     <aside><Controls/><Drawers/></aside>
     <toasts.ToastList/>

@@ -387,7 +387,7 @@ test "every drawer fits a phone, with the toy in sight" {
   set_time_limit(120s)
   tab = open_muted()
   tab.resize(360, 700)
-  for drawer in ["Beads", "Strings", "Faints 0/12"] {
+  for drawer in ["Beads", "Strings", "Tricks", "Faints 0/12"] {
     tab.click(drawer)
     expect not tab.overflows_horizontally(css("html"))
       and not tab.overflows_horizontally(css("aside"))

@@ -1,5 +1,5 @@
 // Reads the page back, for the page tests.
-import test_tabs { BrowserTab, css, open_blank_tab }
+import test_tabs { BrowserTab, becomes_true, css, open_blank_tab, wait }
 import ./drawing/paths
 import ./physics/geometry { Vector }
 
@@ -55,3 +55,28 @@ pub fn bare_length(tab: BrowserTab, string: Str) -> F64 {
 pub fn slacks(tab: BrowserTab) -> Text { tab.texts(css(".gauge .amount")).join(", ") }
 
 pub const all_taut = "taut, taut, taut, taut, taut, taut"
+
+// The shelf's tiles, from first to last.
+pub fn names(tab: BrowserTab) -> List<Text> { tab.texts(css(".shelf .trick-name")) }
+pub fn lengths(tab: BrowserTab) -> List<Text> { tab.texts(css(".shelf .length")) }
+
+// A page with its tricks showing, on a screen that's just fast enough to keep time.
+pub fn open_tricks(address: Str = "/") -> BrowserTab {
+  tab = open_muted(address: address)
+  tab.set_frame_rate(30)
+  tab.click("Tricks")
+  tab
+}
+
+pub fn hold(tab: BrowserTab, key: Str, time: Duration) {
+  tab.key_down(key)
+  wait(time)
+  tab.key_up(key)
+}
+
+pub fn record(tab: BrowserTab, key: Str = "space", time: Duration = 200ms) {
+  tab.click("Record")
+  expect becomes_true(1s, () => tab.is_visible("Press to begin"))
+  hold(tab, key, time)
+  tab.click("Stop")
+}

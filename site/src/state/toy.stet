@@ -6,7 +6,9 @@ import ../physics/motion { Motion, steps_per_second }
 import ../rules/beads { Bead }
 import ../rules/plate { Plate, Press }
 import ./hand
+import ./recorder
 import ./repertoire
+import ./shelf
 import ./sound
 import ./workshop
 
@@ -36,7 +38,7 @@ pub live faint = @spotter.faint()
 pub live rig = @demonstration?.rig() else workshop.design
 
 pub live press: Press? = match (@demonstration, @steps_shown) {
-  (none, _) => hand.press
+  (none, _) if recorder.phase != :getting_up => hand.press
   (some(shown), some(steps)) if steps < steps_of_pressing => shown.press(steps)
   else => none
 }
@@ -47,11 +49,25 @@ live goal = @press?.plate() else Plate {}
 fn first_dog() -> Motion { Motion(workshop.design) }
 
 pub fn demonstrate(shown: Faint) {
+  recorder.stop()
   hand.let_go()
   @demonstration = shown
   @steps_shown = none
   @spotter = Spotter()
 }
+
+// Returns false if the shelf is full.
+pub fn record() -> Bool {
+  recorder.stop()
+  if not shelf.check_room() { return false }
+  hand.let_go()
+  @demonstration = none
+  @spotter = Spotter()
+  if is_plate_home() { recorder.get_ready() } else { recorder.arm() }
+  true
+}
+
+fn is_plate_home() -> Bool { @dog.puppet.plate == Plate {} }
 
 task give_way_to_the_hand {
   run while hand.press is not none
@@ -63,6 +79,7 @@ task give_way_to_the_workshop {
   restart on workshop.design
 
   @demonstration = none
+  recorder.stop()
 }
 
 // A dog is rethreaded standing up. If the plate is being pressed, it then falls afresh.
@@ -76,8 +93,8 @@ task rethread {
 }
 
 task move {
-  // A demonstration is timed in steps, so it needs them even when the dog is still.
-  run while @demonstration is not none or not @dog.is_resting(@goal)
+  // A demonstration or a take is timed in steps, so it needs them even when the dog is still.
+  run while @demonstration is not none or recorder.phase != :off or not @dog.is_resting(@goal)
 
   var last_frame = await Window.next_frame()
   var owed = step_ms / 2.0
@@ -95,21 +112,29 @@ task move {
 }
 
 fn step() {
+  if recorder.phase == :ready and @press is not none {
+    // A take begins from the same still dog that it will be played back from.
+    @dog.rethread(@rig)
+    recorder.begin(@dog)
+  }
+
   @dog.follow(@press)
-  if @demonstration is none {
+  if @demonstration is not none {
+    follow_demonstration()
+  } else if recorder.phase == :getting_up {
+    if is_plate_home() { recorder.get_ready() }
+  } else {
+    recorder.note(@press, @dog)
     @spotter.watch(@dog)
     if @faint is some(faint) { repertoire.add(faint) }
-  } else {
-    follow_demonstration()
   }
 }
 
 fn follow_demonstration() {
-  is_plate_home = @dog.puppet.plate == Plate {}
   if @steps_shown is some(steps) {
     @steps_shown = steps + 1
-    if steps >= steps_of_pressing and is_plate_home { @demonstration = none }
-  } else if is_plate_home {
+    if steps >= steps_of_pressing and is_plate_home() { @demonstration = none }
+  } else if is_plate_home() {
     // The same press gives another faint from another pose, so this begins with a still dog.
     @dog.rethread(@rig)
     @steps_shown = 0

@@ -1,4 +1,6 @@
 // A take as it's being performed: what the thumb has done, and its most telling moment so far.
+import ../drawing/camera { Camera, first_turn }
+import ../drawing/picture { Layer }
 import ../physics/figure { Figure }
 import ../physics/motion { Motion }
 import ../physics/still { Still }
@@ -10,6 +12,10 @@ import ./trick { Trick, most_steps }
 pub data Snapshot { plate: Plate, still: Still }
 
 fn Snapshot.new(dog: Motion) -> Snapshot { Snapshot { plate: dog.puppet.plate, still: Still(dog) } }
+
+pub fn layers(rig: Rig, snapshot: Snapshot) -> List<Layer> {
+  picture.layers(snapshot.still.pose(rig, snapshot.plate), Camera(first_turn))
+}
 
 pub type Take {
   pub readonly rig: Rig,

@@ -7,11 +7,13 @@ import ../state/workshop
 import ./album { Album }
 import ./bead_box { BeadBox }
 import ./string_box { StringBox }
+import ./trick_box { TrickBox }
 
 table Drawer | label: Str {
   faints     | "Faints"
   beads      | "Beads"
   strings    | "Strings"
+  tricks     | "Tricks"
 }
 
 pub view Drawers() {
@@ -34,6 +36,7 @@ pub view Drawers() {
       :faints => <Album/>
       :beads => <BeadBox/>
       :strings => <StringBox/>
+      :tricks => <TrickBox/>
     }
   </tabs.Panel>
   <footer class="row">

@@ -1,0 +1,19 @@
+/* Record stays in sight above a long shelf. */
+.bar {
+  position: sticky;
+  top: -1.15rem;
+  z-index: 1;
+  display: grid;
+  grid-template-columns: auto minmax(0, 1fr);
+  gap: 0.75rem;
+  align-items: center;
+  padding-block: 0.3rem;
+  background: var(--paper);
+}
+
+.shelf { display: grid; grid-template-columns: repeat(2, minmax(0, 1fr)); gap: 0.5rem; margin: 0; padding: 0; list-style: none; outline: none; }
+li { display: grid; grid-template: 1fr auto / minmax(0, 1fr); margin: 0; border-radius: 0.6rem; background: var(--tray); }
+
+.likeness { width: 100%; height: 7.5rem; }
+ellipse { fill: #79a851; }
+.trick-name { font-size: 0.875rem; }
