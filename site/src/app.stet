@@ -17,8 +17,12 @@ import ./views/take_timer { TakeTimer }
 
 // A new Motion comes with a new plate, so the page has to change its dog by `rethread`. The last
 // exception only draws a trick's picture, and hands no Motion back.
-claim never uses Motion.posed
-  except [toy.first_dog, Motion.rethread, portraits.portrait, recording.layers]
+claim never uses Motion.posed except [
+  toy.first_dog,
+  Motion.rethread,
+  portraits.portrait,
+  recording.layers,
+]
 
 view Page() {
   <main on.pointerup={sound.allow()} on.keydown={sound.allow()}>

@@ -80,3 +80,5 @@ pub fn record(tab: BrowserTab, key: Str = "space", time: Duration = 200ms) {
   hold(tab, key, time)
   tab.click("Stop")
 }
+
+pub fn tile(name: Str) -> Text { css(".shelf .trick-name", text: name) }

@@ -1,10 +1,10 @@
 // The toy on the table, which moves until it has settled.
-import ../faints/faint { Faint }
 import ../faints/spotter { Spotter }
 import ../physics/clatter { Clatter }
 import ../physics/motion { Motion, steps_per_second }
 import ../rules/beads { Bead }
 import ../rules/plate { Plate, Press }
+import ../tricks/show { Show }
 import ./hand
 import ./recorder
 import ./repertoire
@@ -18,7 +18,6 @@ const step_ms = 1000.0 / F64(steps_per_second)
 const longest_frame_ms = 34.0
 
 const click_shown_ms = 100.0
-const steps_of_pressing = steps_per_second * 9 / 4
 
 pub var dog = first_dog()
 var clatter = Clatter()
@@ -28,8 +27,8 @@ pub var clicks = Map<Bead, F64>()
 
 var spotter = Spotter()
 
-// The faint that the page is showing off.
-pub var demonstration: Faint? = none
+// The faint or the trick that the page is showing off.
+pub var demonstration: Show? = none
 
 // How many steps into it we are, or none while the dog is still getting up from its last faint.
 var steps_shown: Int? = none
@@ -39,7 +38,7 @@ pub live rig = @demonstration?.rig() else workshop.design
 
 pub live press: Press? = match (@demonstration, @steps_shown) {
   (none, _) if recorder.phase != :getting_up => hand.press
-  (some(shown), some(steps)) if steps < steps_of_pressing => shown.press(steps)
+  (some(shown), some(steps)) if steps < shown.steps() => shown.press(steps)
   else => none
 }
 
@@ -48,7 +47,7 @@ live goal = @press?.plate() else Plate {}
 // This is only for when the page opens, since its plate is at rest.
 fn first_dog() -> Motion { Motion(workshop.design) }
 
-pub fn demonstrate(shown: Faint) {
+pub fn demonstrate(shown: Show) {
   recorder.stop()
   hand.let_go()
   @demonstration = shown
@@ -72,14 +71,20 @@ fn is_plate_home() -> Bool { @dog.puppet.plate == Plate {} }
 task give_way_to_the_hand {
   run while hand.press is not none
 
-  @demonstration = none
+  cut_short()
 }
 
 task give_way_to_the_workshop {
   restart on workshop.design
 
-  @demonstration = none
+  cut_short()
   recorder.stop()
+}
+
+fn cut_short() {
+  // If the dog stayed as a trick had left it, a tap would be enough to earn that faint.
+  if @demonstration is some(:trick(_)) { @dog.rethread(workshop.design) }
+  @demonstration = none
 }
 
 // A dog is rethreaded standing up. If the plate is being pressed, it then falls afresh.
@@ -119,8 +124,8 @@ fn step() {
   }
 
   @dog.follow(@press)
-  if @demonstration is not none {
-    follow_demonstration()
+  if @demonstration is some(shown) {
+    follow_demonstration(shown.steps())
   } else if recorder.phase == :getting_up {
     if is_plate_home() { recorder.get_ready() }
   } else {
@@ -130,7 +135,7 @@ fn step() {
   }
 }
 
-fn follow_demonstration() {
+fn follow_demonstration(steps_of_pressing: Int) {
   if @steps_shown is some(steps) {
     @steps_shown = steps + 1
     if steps >= steps_of_pressing and is_plate_home() { @demonstration = none }

@@ -1,4 +1,4 @@
-.caption { position: absolute; bottom: 1.25rem; left: 1.25rem; pointer-events: none; }
+.caption { position: absolute; bottom: 1.25rem; left: 1.25rem; max-width: calc(100% - 5.5rem); pointer-events: none; }
 
 /* It looks like a paper tag that's lying on the table. */
 p {

@@ -4,12 +4,12 @@ import ../state/workshop
 
 pub view Caption() {
   <div class="caption" role="status">
-    if toy.demonstration is some(faint) {
+    if toy.demonstration is some(shown) {
       <p>
         <small>
           if toy.rig == workshop.design { "Watch" } else { "With a borrowed dog" }
         </small>
-        <strong>{faint.label}</strong>
+        <strong class="trick-name">{shown.name()}</strong>
       </p>
     } else if toy.faint is some(faint) {
       <p key={faint}><strong>"{faint.label}!"</strong></p>

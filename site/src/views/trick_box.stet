@@ -7,7 +7,7 @@ import ../tricks/kept { Kept }
 import ../tricks/recording { Snapshot }
 import ../tricks/trick { seconds }
 import ./dog { Dog }
-import ./pad { give_keys_to_the_plate }
+import ./pad { give_keys_after, give_keys_to_the_plate }
 
 pub view TrickBox() {
   <div class="bar">
@@ -26,7 +26,14 @@ pub view TrickBox() {
 
 view Tile(item: Kept) {
   <li>
-    <button class="plain tile">
+    <button
+      class="plain tile"
+      aria-label="Play {item.trick.name}, {seconds(item.trick.thumbs.size)}"
+      on.click={
+        toy.demonstrate(:trick(item.trick))
+        give_keys_after(event)
+      }
+    >
       <Likeness rig={item.trick.rig} snapshot={item.picture}/>
       <strong class="trick-name">{item.trick.name}</strong>
       <span class="length muted">{seconds(item.trick.thumbs.size)}</span>
