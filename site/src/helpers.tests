@@ -4,8 +4,8 @@ import ./drawing/paths
 import ./physics/geometry { Vector }
 
 // The simulated browser has no sound, and is much quicker than Chromium.
-pub fn open_muted(address: Str = "/") -> BrowserTab {
-  tab = open_blank_tab()
+pub fn open_muted(address: Str = "/", browser: Str = "tab") -> BrowserTab {
+  tab = open_blank_tab(browser: browser)
   tab.store(:local, "sound", "false")
   tab.visit(address)
   tab
@@ -61,8 +61,8 @@ pub fn names(tab: BrowserTab) -> List<Text> { tab.texts(css(".shelf .trick-name"
 pub fn lengths(tab: BrowserTab) -> List<Text> { tab.texts(css(".shelf .length")) }
 
 // A page with its tricks showing, on a screen that's just fast enough to keep time.
-pub fn open_tricks(address: Str = "/") -> BrowserTab {
-  tab = open_muted(address: address)
+pub fn open_tricks(address: Str = "/", browser: Str = "tab") -> BrowserTab {
+  tab = open_muted(address: address, browser: browser)
   tab.set_frame_rate(30)
   tab.click("Tricks")
   tab
@@ -82,3 +82,9 @@ pub fn record(tab: BrowserTab, key: Str = "space", time: Duration = 200ms) {
 }
 
 pub fn tile(name: Str) -> Text { css(".shelf .trick-name", text: name) }
+
+pub fn retitle(tab: BrowserTab, from: Str, to: Str) {
+  tab.click("Rename {from}")
+  tab.type("Name", to)
+  tab.press("enter")
+}

@@ -6,7 +6,7 @@ import widgets/toasts
 import ../rules/rig { Rig }
 import ../tricks/kept { Kept, free_name, full_shelf, newest_first, next_place }
 import ../tricks/recording { Snapshot }
-import ../tricks/trick { Thumbs, Trick }
+import ../tricks/trick { Name, Thumbs, Trick }
 
 // This area outlasts a crash of the browser.
 const area = page.StorageArea.unsent
@@ -16,6 +16,9 @@ var saved = read_all()
 
 // The tricks that the browser wouldn't save, which last until the page is left.
 pub var unsaved: List<Kept> = []
+
+// The latest trick that this tab has deleted.
+pub var deleted: Kept? = none
 
 pub live tricks = newest_first(@saved + @unsaved)
 
@@ -48,7 +51,10 @@ pub fn keep_take(rig: Rig, thumbs: Thumbs, picture: Snapshot) {
 }
 
 fn add(trick: Trick, picture: Snapshot) {
-  put(Kept { id: page.uuid(), place: next_place(@tricks, Clock.now().ms()), trick, picture })
+  // The place sets its key apart from those on the shelf, and the rest from any being saved just
+  // now.
+  place = next_place(@tricks, Clock.now().ms())
+  put(Kept { id: "{place}-{page.uuid()}", place, trick, picture })
 }
 
 fn put(item: Kept) {
@@ -64,6 +70,47 @@ fn put(item: Kept) {
   }
 
   refresh()
+}
+
+pub fn rename(id: Str, name: Name) {
+  refresh()
+  if @unsaved.find_where(it => it.id == id) is some(i) {
+    @unsaved[i].trick.name = name
+    return
+  }
+
+  // If it's not there, another tab has deleted it, and it should stay deleted.
+  item = @saved.first_where(it => it.id == id) else return
+  if not save(Kept { ..item, trick: Trick { ..item.trick, name } }) {
+    toasts.show("This browser wouldn't save the new name.", kind: :error)
+  }
+
+  refresh()
+}
+
+pub fn delete(id: Str) {
+  refresh()
+  item = @tricks.first_where(it => it.id == id) else return
+  if @saved.has(item) and not Storage.set(area, prefix + id, none) {
+    toasts.show("This browser wouldn't delete it.", kind: :error)
+    return
+  }
+
+  @deleted = item
+
+  // That may have made room for the ones that couldn't be saved.
+  for waiting in replace(edit @unsaved, []) {
+    if waiting.id != id and not save(waiting) { @unsaved.push(waiting) }
+  }
+
+  refresh()
+}
+
+// This works on a full shelf too, since the trick had its place there.
+pub fn take_back() {
+  item = @deleted.take() else return
+  refresh()
+  if not @tricks.any(it => it.id == item.id) { put(item) }
 }
 
 fn save(item: Kept) -> Bool { Storage.set(area, prefix + item.id, item.write()) }

@@ -26,6 +26,13 @@ pub fn tie(string: Limb, peg: Peg) { change((edit it) => it.tie(string, peg)) }
 pub fn reroute(string: Limb, leg: Leg) { change((edit it) => it.reroute(string, leg)) }
 pub fn adopt(other: Rig) { change((edit it) => it = other) }
 
+// Makes this your own dog in one step. A linked dog that was on show just goes.
+pub fn make_own(dog: Rig) {
+  written = pattern.write(dog)
+  @saved.change(it => it.keep(written))
+  end_visit()
+}
+
 pub fn take_back() {
   seen = @saved.value.dog
   if @design == @own { @saved.change(it => it.take_back(seen)) }

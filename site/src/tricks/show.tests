@@ -1,8 +1,8 @@
 import test_tabs { BrowserTab, becomes_true, css, wait }
 import ../drawing/paths
 import ../helpers {
-  all_taut, chest, head, height, hold, is_standing, lengths, names, open_tricks, record, slacks,
-  tile,
+  all_taut, chest, head, height, hold, is_standing, lengths, names, open_tricks, outlines, record,
+  slacks, tile,
 }
 
 with test_tabs
@@ -87,6 +87,32 @@ test "a take that's ended by a swap plays with the dog from before it" {
   tab.click(tile("Trick 1"))
   wait(1500ms)
   expect caption(tab) == "With a borrowed dog: Trick 1" and height(tab, chest) < 42.0
+}
+
+test "a trick borrows its dog, until that's made your own" {
+  set_time_limit(240s)
+  tab = open_tricks()
+  tab.click("Beads")
+  tab.click("Left foreleg: swap all")
+  tab.click("Right foreleg: swap all")
+  drums = outlines(tab)
+  tab.click("Tricks")
+  record(tab, key: "right", time: 2s)
+  wait(1s)
+  tab.click("Original dog")
+  original = outlines(tab)
+
+  tab.click(tile("Trick 1"))
+  expect outlines(tab) == drums and drums != original
+  wait(1500ms)
+  expect slacks(tab) == bowing and height(tab, chest) > 60.0
+  wait(1500ms)
+  expect outlines(tab) == original and tab.is_disabled("Original dog")
+
+  tab.click("Use this dog: Trick 1")
+  expect outlines(tab) == drums
+  tab.click("Undo")
+  expect outlines(tab) == original
 }
 
 // A page that has a heap on its shelf, and no faints earned.

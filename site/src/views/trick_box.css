@@ -9,6 +9,7 @@
   align-items: center;
   padding-block: 0.3rem;
   background: var(--paper);
+  outline: none;
 }
 
 .shelf { display: grid; grid-template-columns: repeat(2, minmax(0, 1fr)); gap: 0.5rem; margin: 0; padding: 0; list-style: none; outline: none; }
@@ -17,3 +18,10 @@ li { display: grid; grid-template: 1fr auto / minmax(0, 1fr); margin: 0; border-
 .likeness { width: 100%; height: 7.5rem; }
 ellipse { fill: #79a851; }
 .trick-name { font-size: 0.875rem; }
+
+.actions { display: grid; grid-template-columns: auto auto; gap: 0.15rem; margin: 0; padding: 0.25rem; }
+.actions button { padding-inline: 0.3rem; }
+.actions input, .actions small { grid-column: 1 / -1; width: 100%; min-width: 0; }
+
+.deleted { display: flex; gap: 0.5rem; justify-content: space-between; align-items: center; }
+.deleted button { flex: none; }

@@ -1,20 +1,29 @@
 // Where tricks are recorded, and the shelf that they're kept on.
 import icons { Icon }
+import unicode
 import ../rules/rig { Rig }
 import ../state/shelf
 import ../state/toy
+import ../state/workshop
 import ../tricks/kept { Kept }
 import ../tricks/recording { Snapshot }
-import ../tricks/trick { seconds }
+import ../tricks/trick { Name, most_characters, seconds }
 import ./dog { Dog }
 import ./pad { give_keys_after, give_keys_to_the_plate }
 
 pub view TrickBox() {
-  <div class="bar">
+  <div class="bar" tabindex="-1">
     <button class="primary" on.click={if toy.record() { give_keys_to_the_plate() }}>
       <Icon name={icons.circle_dot}/>"Record"
     </button>
-    <p class="muted">"A take begins with your first press, and can last 15 seconds."</p>
+    if shelf.deleted is some(item) {
+      <div class="deleted">
+        <p role="status">"Deleted " <strong class="trick-name">{item.trick.name}</strong></p>
+        <button class="small" on.click={shelf.take_back()}>"Take back"</button>
+      </div>
+    } else {
+      <p class="muted">"A take begins with your first press, and can last 15 seconds."</p>
+    }
   </div>
   if shelf.tricks.is_empty() {
     <p class="empty">"No tricks yet. Record a faint or a dance, and it's kept here."</p>
@@ -25,6 +34,8 @@ pub view TrickBox() {
 }
 
 view Tile(item: Kept) {
+  var is_renaming = false
+
   <li>
     <button
       class="plain tile"
@@ -39,7 +50,62 @@ view Tile(item: Kept) {
       <span class="length muted">{seconds(item.trick.thumbs.size)}</span>
       if shelf.unsaved.any(it => it.id == item.id) { <span class="badge danger">"Not saved"</span> }
     </button>
+    if @is_renaming {
+      <NameForm
+        item={item}
+        on.close={
+          @is_renaming = false
+          Window.focus("rename-{item.id}")
+        }
+      />
+    } else {
+      <div class="actions">
+        <button
+          class="small ghost"
+          aria-label="Use this dog: {item.trick.name}"
+          on.click={workshop.make_own(item.trick.rig)}
+        >
+          "Use this dog"
+        </button>
+        <button
+          id="rename-{item.id}"
+          class="small ghost"
+          aria-label="Rename {item.trick.name}"
+          on.click={@is_renaming = true}
+        >
+          "Rename"
+        </button>
+        <button
+          class="small ghost"
+          aria-label="Delete {item.trick.name}"
+          on.click={shelf.delete(item.id)}
+        >
+          "Delete"
+        </button>
+      </div>
+    }
   </li>
+}
+
+view NameForm(item: Kept, on.close) {
+  var typed: Text = item.trick.name
+  live trimmed: Text = unicode.trim(@typed)
+  live is_too_long = @trimmed.char_count() > most_characters
+
+  fn finish() {
+    if @is_too_long { return }
+    if Name.of(@trimmed) is some(name) { shelf.rename(item.id, name) }
+    on.close()
+  }
+
+  <form class="actions" on.submit={finish()} on.keydown.escape={on.close()}>
+    <input aria-label="Name" aria-invalid={@is_too_long} autofocus value={edit @typed}/>
+    if @is_too_long {
+      <small class="danger" role="alert">"Use {most_characters} characters at most."</small>
+    }
+    <button class="small">"Save"</button>
+    <button class="small ghost" type="button" on.click={on.close()}>"Cancel"</button>
+  </form>
 }
 
 view Likeness(rig: Rig, snapshot: Snapshot) {
