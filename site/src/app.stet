@@ -12,16 +12,18 @@ import ./views/caption { Caption }
 import ./views/controls { Controls }
 import ./views/dog { Varnishes }
 import ./views/drawers { Drawers }
+import ./views/offer_card { OfferCard }
 import ./views/stage { Stage }
 import ./views/take_timer { TakeTimer }
 
 // A new Motion comes with a new plate, so the page has to change its dog by `rethread`. The last
-// exception only draws a trick's picture, and hands no Motion back.
+// two exceptions only make a trick's picture, and hand no Motion back.
 claim never uses Motion.posed except [
   toy.first_dog,
   Motion.rethread,
   portraits.portrait,
   recording.layers,
+  recording.highlight_of,
 ]
 
 view Page() {
@@ -55,7 +57,7 @@ view Page() {
       </div>
       <TakeTimer/>
     </section>
-    <aside><Controls/><Drawers/></aside>
+    <aside><OfferCard/><Controls/><Drawers/></aside>
     <toasts.ToastList/>
     <tooltips.Tooltips/>
   </main>

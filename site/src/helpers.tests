@@ -2,6 +2,11 @@
 import test_tabs { BrowserTab, becomes_true, css, open_blank_tab, wait }
 import ./drawing/paths
 import ./physics/geometry { Vector }
+import ./rules/plate { Press }
+import ./rules/rig { classic }
+import ./tricks/kept { Kept }
+import ./tricks/recording { highlight_of }
+import ./tricks/trick { Trick }
 
 // The simulated browser has no sound, and is much quicker than Chromium.
 pub fn open_muted(address: Str = "/", browser: Str = "tab") -> BrowserTab {
@@ -87,4 +92,14 @@ pub fn retitle(tab: BrowserTab, from: Str, to: Str) {
   tab.click("Rename {from}")
   tab.type("Name", to)
   tab.press("enter")
+}
+
+// Saves tricks 1 to `count`, as another tab would. Each is a step longer than the last.
+pub fn stock(tab: BrowserTab, count: Int, is_heard: Bool = true) {
+  for number in 1..=count {
+    thumbs = List.filled(number, some(Press.on(:center)))
+    trick = Trick { name: "Trick {number}", rig: classic, thumbs }
+    item = Kept { id: "{number}", place: number, trick, picture: highlight_of(trick) }
+    tab.store(:unsent, "trick/{number}", item.write(), is_heard: is_heard)
+  }
 }

@@ -45,12 +45,20 @@ pub fn check_room() -> Bool {
   false
 }
 
+// Says why, if a trick from a link isn't to be added.
+pub fn can_keep(offered: Trick) -> Bool {
+  refresh()
+  if not @tricks.any(it => it.trick == offered) { return check_room() }
+  toasts.show("“{offered.name}” is already on the shelf.")
+  false
+}
+
 pub fn keep_take(rig: Rig, thumbs: Thumbs, picture: Snapshot) {
   refresh()
   add(Trick { name: free_name(@tricks), rig, thumbs }, picture)
 }
 
-fn add(trick: Trick, picture: Snapshot) {
+pub fn add(trick: Trick, picture: Snapshot) {
   // The place sets its key apart from those on the shelf, and the rest from any being saved just
   // now.
   place = next_place(@tricks, Clock.now().ms())

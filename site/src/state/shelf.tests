@@ -1,21 +1,8 @@
 import random
 import test_tabs { BrowserTab, css, open_tab, wait }
-import ../helpers { hold, names, open_tricks, record, retitle }
-import ../rules/plate { Press }
-import ../rules/rig { classic }
-import ../tricks/recording { highlight_of }
+import ../helpers { hold, names, open_tricks, record, retitle, stock }
 
 with test_tabs
-
-// Saves tricks 1 to `count`, as another tab would. Each is a step longer than the last.
-pub fn stock(tab: BrowserTab, count: Int, is_heard: Bool = true) {
-  for number in 1..=count {
-    thumbs = List.filled(number, some(Press.on(:center)))
-    trick = Trick { name: "Trick {number}", rig: classic, thumbs }
-    item = Kept { id: "{number}", place: number, trick, picture: highlight_of(trick) }
-    tab.store(:unsent, "trick/{number}", item.write(), is_heard: is_heard)
-  }
-}
 
 fn saved_texts(tab: BrowserTab) -> List<Text?> {
   tab.stored_keys(:unsent).map(key => tab.stored(:unsent, key))

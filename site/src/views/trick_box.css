@@ -15,7 +15,8 @@
 .shelf { display: grid; grid-template-columns: repeat(2, minmax(0, 1fr)); gap: 0.5rem; margin: 0; padding: 0; list-style: none; outline: none; }
 li { display: grid; grid-template: 1fr auto / minmax(0, 1fr); margin: 0; border-radius: 0.6rem; background: var(--tray); }
 
-.likeness { width: 100%; height: 7.5rem; }
+.likeness { display: block; width: 100%; height: 100%; }
+.tile .likeness { height: 7.5rem; }
 ellipse { fill: #79a851; }
 .trick-name { font-size: 0.875rem; }
 

@@ -1,7 +1,9 @@
 // Where tricks are recorded, and the shelf that they're kept on.
 import icons { Icon }
 import unicode
+import widgets/toasts
 import ../rules/rig { Rig }
+import ../state/offer
 import ../state/shelf
 import ../state/toy
 import ../state/workshop
@@ -35,6 +37,20 @@ pub view TrickBox() {
 
 view Tile(item: Kept) {
   var is_renaming = false
+  var uncopied: Text? = none
+
+  action copy_link() {
+    skip if running
+
+    link = offer.link_to(item.trick)
+    if await Clipboard.write(link) {
+      toasts.show("Copied a link to this trick.", kind: :success)
+    } else {
+      // It's far too long for a toast.
+      @uncopied = link
+      toasts.show("This browser wouldn't copy it, so the link is under its tile.", kind: :error)
+    }
+  }
 
   <li>
     <button
@@ -55,6 +71,7 @@ view Tile(item: Kept) {
         item={item}
         on.close={
           @is_renaming = false
+          @uncopied = none
           Window.focus("rename-{item.id}")
         }
       />
@@ -75,6 +92,9 @@ view Tile(item: Kept) {
         >
           "Rename"
         </button>
+        <button class="small ghost" aria-label="Copy link to {item.trick.name}" on.click={copy_link()}>
+          "Copy link"
+        </button>
         <button
           class="small ghost"
           aria-label="Delete {item.trick.name}"
@@ -82,6 +102,7 @@ view Tile(item: Kept) {
         >
           "Delete"
         </button>
+        if @uncopied is some(link) { <input readonly aria-label="Link" value={link}/> }
       </div>
     }
   </li>
@@ -108,7 +129,7 @@ view NameForm(item: Kept, on.close) {
   </form>
 }
 
-view Likeness(rig: Rig, snapshot: Snapshot) {
+pub view Likeness(rig: Rig, snapshot: Snapshot) {
   <svg class="likeness" viewBox="-95 -115 190 175" aria-hidden="true">
     <ellipse rx="56" ry="15"/>
     <Dog layers={recording.layers(rig, snapshot)}/>

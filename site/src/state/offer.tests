@@ -1,0 +1,99 @@
+import test_tabs { BrowserTab, css, wait }
+import ../helpers { names, open_muted, open_tricks, record, retitle, slacks, stock }
+import ../rules/plate { Press }
+import ../rules/rig { classic }
+import ../tricks/trick { Name }
+
+with test_tabs
+
+const warning = "That trick's link is damaged, so here's your own dog."
+
+fn copied_address(tab: BrowserTab, name: Str) -> Text {
+  tab.click("Copy link to {name}")
+  link = tab.copied() else panic("nothing was copied")
+  expect link.starts_with("http") and link.size <= 8000
+  "/#{link.cut('#').1 else panic("no trick")}"
+}
+
+fn tile_picture(tab: BrowserTab) -> Text? {
+  tab.attribute(css(".shelf [data-part='19'] .outline"), "d")
+}
+
+const flop = `<b>Flop & "roll" 🐕</b>`
+
+test "a link offers its trick, and saves nothing until it's kept, and then only once" {
+  set_time_limit(240s)
+  tab = open_tricks()
+  record(tab, time: 1500ms)
+  retitle(tab, "Trick 1", flop)
+  address = copied_address(tab, flop)
+
+  friend = open_tricks(address: address, browser: "friend")
+  expect friend.texts(css(".offer p > *")) == [flop, "A trick from a link, 1.5 s"]
+  friend.click("Play")
+  wait(1400ms)
+  expect friend.texts(css(".caption strong")) == [flop] and slacks(friend).starts_with("20.0 mm")
+  expect friend.is_visible(css(".offer .likeness")) and not friend.is_visible(warning)
+  wait(1s)
+  expect friend.stored_keys(:local) == ["sound"] and friend.stored_keys(:unsent).is_empty()
+
+  friend.click("Keep")
+  expect names(friend) == [flop] and tile_picture(friend) == tile_picture(tab)
+  again = open_tricks(address: address, browser: "friend")
+  again.click("Keep")
+  expect names(again) == [flop] and again.is_visible("“{flop}” is already on the shelf.")
+  expect again.is_disabled("Undo") and again.is_visible("Faints 0/12")
+
+  // Under another name, it's another trick.
+  retitle(again, flop, "Mine")
+  again.click("Keep")
+  again.click("Close the link")
+  expect names(again) == [flop, "Mine"] and not again.is_visible("Play") and again.address() == "/"
+}
+
+fn address_of(name: Name, thumbs: List<Press?>) -> Text {
+  "/#trick={notation.write(Trick { name, rig: classic, thumbs })}"
+}
+
+test "a linked trick never replaces one of the same name, and a full shelf refuses it" {
+  set_time_limit(240s)
+  tab = open_tricks(address: address_of("Trick 1", [Press.on(:back)]))
+  stock(tab, 23)
+  before = tab.stored(:unsent, "trick/1")
+  tab.click("Keep")
+  expect names(tab).size == 24 and names(tab).count(name => name == "Trick 1") == 2
+  expect tab.stored(:unsent, "trick/1") == before
+
+  tab.visit(address_of("Flop", [Press.on(:back)]))
+  tab.click("Keep")
+  expect tab.stored_keys(:unsent).size == 24 and tab.has_text(css("body"), "The shelf is full.")
+}
+
+test "a link that's cut short or unreadable gives a warning and your own dog" {
+  set_time_limit(120s)
+  tab = open_muted()
+  tab.click("Beads")
+  tab.click("Tail: swap all")
+  whole = address_of("Flop", List.filled(50, some(Press.on(:center))))
+  tab.visit(
+    each(
+      whole[..whole.size - 10],
+      whole[..whole.size - 1],
+      whole[..41],
+      "/#trick=",
+      "/#tri",
+      "/#trick=%E0%A4%A",
+      "/?dog=000000000000000011111222382641503#trick=woof",
+    )
+  )
+
+  tab.click("Beads")
+  expect tab.is_visible(warning) and not tab.is_visible("Play") and not tab.is_visible("Keep")
+  expect tab.is_visible("Tail, bead 1: drum")
+}
+
+test "a dog's link still works with something else after its #" {
+  tab = open_muted(address: "/?dog=000000000000000011111222382641503#_=_")
+  tab.click("Beads")
+  expect tab.is_visible("Left foreleg, bead 1: diamond") and not tab.is_visible(warning)
+}
