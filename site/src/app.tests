@@ -1,7 +1,7 @@
 import test_tabs { BrowserTab, becomes_true, css, open_tab, wait }
 import ./helpers {
-  all_taut, bare_length, chest, head, height, is_standing, middle, open_muted, outlines, rump,
-  slacks, tail_tip,
+  all_taut, bare_length, chest, copied_address, head, height, is_standing, middle, open_muted,
+  open_tricks, outlines, retitle, rump, slacks, stock, tail_tip, tile,
 }
 
 with test_tabs
@@ -413,4 +413,32 @@ test "trying out a change on the base leaves its drawer where it was" {
   tab.click(css("#base"))
   wait(100ms)
   expect tab.bounding_box("Tie to the back peg") == before and tab.is_focused(css("#pad"))
+}
+
+fn is_in_sight(tab: BrowserTab, target: Str) -> Bool {
+  box = tab.bounding_box(target)
+  box.x >= 0.0 and box.y >= 0.0 and box.x + box.width <= 390.0 and box.y + box.height <= 800.0
+}
+
+test "on a phone, the toy stays in sight for the last of 24 tricks, and beside a take's time" {
+  set_time_limit(240s)
+  tab = open_tricks()
+  tab.resize(390, 800)
+  stock(tab, 24)
+  retitle(tab, "Trick 1", "W".repeat(30))
+  tab.click(tile("W".repeat(30)))
+  expect tab.is_visible("Watch") and is_in_sight(tab, css(".caption p"))
+  expect is_in_sight(tab, css("#toy")) and is_in_sight(tab, tile("W".repeat(30)))
+  expect not tab.overflows_horizontally(css("aside"))
+
+  tab.click("Delete Trick 2")
+  expect is_in_sight(tab, "Take back")
+  tab.click("Record")
+  tab.press("space")
+  wait(300ms)
+  for target in [css("#base"), css("[role=timer]"), "Stop"] { expect is_in_sight(tab, target) }
+  expect not tab.bounding_box(css(".take")).overlaps(tab.bounding_box(css("#base")))
+
+  tab.visit(copied_address(tab, "Trick 3"))
+  expect is_in_sight(tab, css(".offer")) and tab.bounding_box(css(".offer")).y >= 400.0
 }

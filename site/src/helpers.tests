@@ -103,3 +103,10 @@ pub fn stock(tab: BrowserTab, count: Int, is_heard: Bool = true) {
     tab.store(:unsent, "trick/{number}", item.write(), is_heard: is_heard)
   }
 }
+
+pub fn copied_address(tab: BrowserTab, name: Str) -> Text {
+  tab.click("Copy link to {name}")
+  link = tab.copied() else panic("nothing was copied")
+  expect link.starts_with("http") and link.size <= 8000
+  "/#{link.cut('#').1 else panic("no trick")}"
+}

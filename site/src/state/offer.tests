@@ -1,5 +1,5 @@
 import test_tabs { BrowserTab, css, wait }
-import ../helpers { names, open_muted, open_tricks, record, retitle, slacks, stock }
+import ../helpers { copied_address, names, open_muted, open_tricks, record, retitle, slacks, stock }
 import ../rules/plate { Press }
 import ../rules/rig { classic }
 import ../tricks/trick { Name }
@@ -7,13 +7,6 @@ import ../tricks/trick { Name }
 with test_tabs
 
 const warning = "That trick's link is damaged, so here's your own dog."
-
-fn copied_address(tab: BrowserTab, name: Str) -> Text {
-  tab.click("Copy link to {name}")
-  link = tab.copied() else panic("nothing was copied")
-  expect link.starts_with("http") and link.size <= 8000
-  "/#{link.cut('#').1 else panic("no trick")}"
-}
 
 fn tile_picture(tab: BrowserTab) -> Text? {
   tab.attribute(css(".shelf [data-part='19'] .outline"), "d")

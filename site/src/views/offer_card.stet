@@ -7,8 +7,16 @@ import ./pad { give_keys_after, give_keys_to_the_plate }
 import ./trick_box { Likeness }
 
 pub view OfferCard() {
+  // A link that's pasted into an open tab doesn't reload it, and the drawer may be scrolled down.
+  task come_into_sight {
+    restart on offer.linked
+
+    if offer.linked is not none { Window.scroll_into_view("offer") }
+  }
+
   linked = offer.linked else return
-  <section class="offer" aria-label="A trick from a link">
+
+  <section id="offer" class="offer" aria-label="A trick from a link">
     <div class="picture">
       if offer.picture is some(snapshot) { <Likeness rig={linked.rig} snapshot={snapshot}/> }
     </div>

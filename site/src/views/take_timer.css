@@ -18,8 +18,8 @@ small { display: block; color: #6f3a18; font-size: 0.75rem; white-space: nowrap;
 strong { font-size: 1.4rem; font-variant-numeric: tabular-nums; line-height: 1.2; }
 .rolling small::before { content: ""; display: inline-block; width: 0.7em; height: 0.7em; margin-right: 0.35em; border-radius: 50%; background: #c23b2c; }
 
-@media (max-width: 40rem), (max-height: 32rem) {
-  .take { top: 4rem; right: 0.4rem; width: 5.6rem; padding: 0.3rem; }
-  small { font-size: 0.68rem; }
+/* On a small screen it would hide the dog's head, so it covers the title instead. */
+@media (max-width: 64rem), (max-height: 32rem) {
+  .take { inset: 0.4rem 0.4rem auto; display: flex; justify-content: space-between; align-items: center; width: auto; padding: 0.4rem 0.75rem; text-align: start; }
   strong { font-size: 1.1rem; }
 }

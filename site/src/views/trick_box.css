@@ -14,6 +14,7 @@
 
 .shelf { display: grid; grid-template-columns: repeat(2, minmax(0, 1fr)); gap: 0.5rem; margin: 0; padding: 0; list-style: none; outline: none; }
 li { display: grid; grid-template: 1fr auto / minmax(0, 1fr); margin: 0; border-radius: 0.6rem; background: var(--tray); }
+li button { scroll-margin-top: 3.5rem; }
 
 .likeness { display: block; width: 100%; height: 100%; }
 .tile .likeness { height: 7.5rem; }
@@ -21,7 +22,7 @@ ellipse { fill: #79a851; }
 .trick-name { font-size: 0.875rem; }
 
 .actions { display: grid; grid-template-columns: auto auto; gap: 0.15rem; margin: 0; padding: 0.25rem; }
-.actions button { padding-inline: 0.3rem; }
+.actions button { justify-self: stretch; padding-inline: 0.3rem; }
 .actions input, .actions small { grid-column: 1 / -1; width: 100%; min-width: 0; }
 
 .deleted { display: flex; gap: 0.5rem; justify-content: space-between; align-items: center; }

@@ -92,7 +92,11 @@ view Tile(item: Kept) {
         >
           "Rename"
         </button>
-        <button class="small ghost" aria-label="Copy link to {item.trick.name}" on.click={copy_link()}>
+        <button
+          class="small ghost"
+          aria-label="Copy link to {item.trick.name}"
+          on.click={copy_link()}
+        >
           "Copy link"
         </button>
         <button
