@@ -95,6 +95,7 @@ pub fn Motion.is_resting(self, goal: Plate) -> Bool { @puppet.plate == goal and 
 pub fn Motion.follow(edit self, thumb: Press?) {
   spec aim = if thumb is some(press) { press.plate() } else { Plate {} }
   claim @puppet.plate == (old @puppet.plate).toward(aim) and @puppet.rig == old @puppet.rig
+  claim if are_hips_joined(old @figure) { are_hips_joined(@figure) }
 
   goal = thumb?.plate() else Plate {}
   if not @is_resting(goal) { @step(goal) }

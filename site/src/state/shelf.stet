@@ -66,6 +66,8 @@ pub fn add(trick: Trick, picture: Snapshot) {
 }
 
 fn put(item: Kept) {
+  claim before Storage.set(_, key, text) { key == prefix + item.id and text is not none }
+
   if save(item) {
     toasts.show("“{item.trick.name}” is on the shelf.", kind: :success)
   } else {
@@ -81,6 +83,9 @@ fn put(item: Kept) {
 }
 
 pub fn rename(id: Str, name: Name) {
+  // It writes no other trick, and removes none.
+  claim before Storage.set(_, key, text) { key == prefix + id and text is not none }
+
   refresh()
   if @unsaved.find_where(it => it.id == id) is some(i) {
     @unsaved[i].trick.name = name
@@ -97,6 +102,8 @@ pub fn rename(id: Str, name: Name) {
 }
 
 pub fn delete(id: Str) {
+  claim before Storage.set(_, key, text) { text is not none or key == prefix + id }
+
   refresh()
   item = @tricks.first_where(it => it.id == id) else return
   if @saved.has(item) and not Storage.set(area, prefix + id, none) {

@@ -43,13 +43,16 @@ pub fn next_place(shelf: [Kept], now_ms: Int) -> Int {
 
 pub fn free_name(shelf: [Kept]) -> Name {
   claim every it in shelf { it.trick.name != result }
-  claim any number in 1..Int.max_value() {
-    result == "Trick {number}"
-      and every lower in 1..number { shelf.any(it => it.trick.name == "Trick {lower}") }
-  }
+
+  "Trick {free_number(shelf)}"
+}
+
+fn free_number(shelf: [Kept]) -> Int {
+  claim result >= 1 and not shelf.any(it => it.trick.name == "Trick {result}")
+  claim every lower in 1..result { shelf.any(it => it.trick.name == "Trick {lower}") }
 
   var number = 1
   while shelf.any(it => it.trick.name == "Trick {number}") { number += 1 }
 
-  "Trick {number}"
+  number
 }

@@ -31,6 +31,9 @@ pub fn parse(text: Str) -> Trick? {
   }
 }
 
+// Every step of the thumb comes back exactly, so a take can't drift as it's played.
+pub proof fn thumbs_read_back(thumbs: Thumbs) { claim unpack(pack(thumbs)) == some(thumbs) }
+
 fn checksum(body: Str) -> Text {
   claim result.size == 8
 
@@ -39,11 +42,30 @@ fn checksum(body: Str) -> Text {
   codec.hex(sum)
 }
 
+// Whether the three bytes at this step stand for this thumb.
+spec fn says(bytes: [u8], step: Int, thumb: Press?) -> Bool {
+  require 0 <= 3 * step <= bytes.size - 3
+
+  (forward, rightward, force) =
+    (Int(bytes[3 * step]), Int(bytes[3 * step + 1]), Int(bytes[3 * step + 2]))
+  if thumb is some(press) {
+    forward == press.forward + 100 and rightward == press.rightward + 100 and force == press.force
+  } else {
+    forward == 255 and rightward == 255 and force == 255
+  }
+}
+
+spec fn spells(bytes: [u8], thumbs: [Press?]) -> Bool {
+  bytes.size == 3 * thumbs.size and every step in 0..thumbs.size { says(bytes, step, thumbs[step]) }
+}
+
 fn pack(thumbs: [Press?]) -> List<u8> {
-  claim result.size == 3 * thumbs.size
+  claim spells(result, thumbs)
 
   var bytes = List<u8>()
-  for thumb in thumbs {
+  for step, thumb in thumbs {
+    invariant spells(bytes, thumbs[..step])
+
     if thumb is some(press) {
       bytes.extend([u8(press.forward + 100), u8(press.rightward + 100), u8(press.force)])
     } else {
@@ -55,9 +77,17 @@ fn pack(thumbs: [Press?]) -> List<u8> {
 }
 
 fn unpack(bytes: [u8]) -> List<Press?>? {
+  claim if result is some(thumbs) { spells(bytes, thumbs) }
+  claim every thumbs: Thumbs {
+    if spells(bytes, thumbs) { result is not none }
+  }
+
+  if bytes.size % 3 != 0 { return none }
   var thumbs = List<Press?>()
-  for step in bytes.chunks(3) {
-    [forward, rightward, force] = step else return none
+  for step in 0..bytes.size / 3 {
+    invariant thumbs.size == step and every done in 0..step { says(bytes, done, thumbs[done]) }
+
+    (forward, rightward, force) = (bytes[3 * step], bytes[3 * step + 1], bytes[3 * step + 2])
     if forward == lifted and rightward == lifted and force == lifted {
       thumbs.push(none)
     } else {
