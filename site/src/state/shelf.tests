@@ -25,7 +25,7 @@ test "takes that two tabs have begun are both kept, though that overfills the sh
   for it in [tab, other] {
     expect names(it) == expected and not it.is_visible(full)
     it.click("Record")
-    expect it.is_visible(full) and not it.is_visible("Stop")
+    expect it.is_visible(full) and not it.is_visible("Stop") and it.is_focused(css("#pad"))
   }
 
   before = saved_texts(tab)

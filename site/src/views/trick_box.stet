@@ -15,7 +15,10 @@ import ./pad { give_keys_after, give_keys_to_the_plate }
 
 pub view TrickBox() {
   <div class="bar" tabindex="-1">
-    <button class="primary" on.click={if toy.record() { give_keys_to_the_plate() }}>
+    <button
+      class="primary"
+      on.click={if toy.record() { give_keys_to_the_plate() } else { give_keys_after(event) }}
+    >
       <Icon name={icons.circle_dot}/>"Record"
     </button>
     if shelf.deleted is some(item) {
