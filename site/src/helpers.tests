@@ -1,4 +1,5 @@
 // Reads the page back, for the page tests.
+import json
 import test_tabs { BrowserTab, becomes_true, css, open_blank_tab, wait }
 import ./drawing/paths
 import ./physics/geometry { Vector }
@@ -99,8 +100,14 @@ pub fn stock(tab: BrowserTab, count: Int, is_heard: Bool = true) {
   for number in 1..=count {
     thumbs = List.filled(number, some(Press.on(:center)))
     trick = Trick { name: "Trick {number}", rig: classic, thumbs }
-    item = Kept { id: "{number}", place: number, trick, picture: highlight_of(trick) }
+    item = Kept { id: "{number}", place: number, trick }
     tab.store(:unsent, "trick/{number}", item.write(), is_heard: is_heard)
+    tab.store(
+      :unsent,
+      "trick-picture/{number}",
+      json.encode(highlight_of(trick)),
+      is_heard: is_heard,
+    )
   }
 }
 

@@ -14,7 +14,7 @@ const marker = "trick="
 
 pub live linked = notation.parse(router.fragment().strip_prefix(marker) else "")
 
-// Acting out a long trick for its picture takes a second or two, so this comes late.
+// Acting out a long trick for its picture takes some seconds, so this comes late.
 pub var picture: Snapshot? = none
 
 pub fn link_to(shared: Trick) -> Text {
@@ -23,7 +23,7 @@ pub fn link_to(shared: Trick) -> Text {
 
 pub fn keep() {
   offered = @linked else return
-  if shelf.can_keep(offered) { shelf.add(offered, @picture else highlight_of(offered)) }
+  shelf.keep_linked(offered, @picture)
 }
 
 pub fn dismiss() { router.replace("/") }

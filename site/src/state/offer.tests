@@ -26,7 +26,7 @@ test "a link offers its trick, and saves nothing until it's kept, and then only 
   friend.click("Play")
   wait(1400ms)
   expect friend.texts(css(".caption strong")) == [flop] and slacks(friend).starts_with("20.0 mm")
-  expect friend.is_visible(css(".offer .likeness")) and not friend.is_visible(warning)
+  expect friend.count(css(".waiting")) == 0 and not friend.is_visible(warning)
   wait(1s)
   expect friend.stored_keys(:local) == ["sound"] and friend.stored_keys(:unsent).is_empty()
 
@@ -48,6 +48,29 @@ fn address_of(name: Name, thumbs: List<Press?>) -> Text {
   "/#trick={notation.write(Trick { name, rig: classic, thumbs })}"
 }
 
+test "a trick that's kept before its picture is ready is saved at once, and pictured later" {
+  set_time_limit(120s)
+  tab = open_tricks(address: address_of("Flop", List.filled(90, some(Press.on(:center)))))
+  tab.click("Keep")
+  expect tab.count(css(".shelf .waiting")) == 1 and tab.stored_keys(:unsent).size == 1
+  standing = tile_picture(tab)
+
+  if each(true, false) {
+    tab.reload()
+    tab.click("Tricks")
+  }
+
+  wait(100ms)
+  fallen = tile_picture(tab)
+  expect fallen != standing and tab.count(css(".waiting")) == 0
+
+  tab.reload()
+  tab.click("Tricks")
+  expect tile_picture(tab) == fallen
+  tab.click("Delete Flop")
+  expect tab.stored_keys(:unsent).is_empty()
+}
+
 test "a linked trick never replaces one of the same name, and a full shelf refuses it" {
   set_time_limit(240s)
   tab = open_tricks(address: address_of("Trick 1", [Press.on(:back)]))
@@ -59,7 +82,8 @@ test "a linked trick never replaces one of the same name, and a full shelf refus
 
   tab.visit(address_of("Flop", [Press.on(:back)]))
   tab.click("Keep")
-  expect tab.stored_keys(:unsent).size == 24 and tab.has_text(css("body"), "The shelf is full.")
+  expect tab.stored_keys(:unsent).count(key => key.starts_with("trick/")) == 24
+  expect tab.has_text(css("body"), "The shelf is full.")
 }
 
 test "a link that's cut short or unreadable gives a warning and your own dog" {

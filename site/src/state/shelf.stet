@@ -1,18 +1,25 @@
 // The tricks that this person has kept. Each is saved under a key of its own, so two tabs that save
 // at the same moment can't write over each other's tricks.
+import json
 import page
 import storage
+import worker
 import widgets/toasts
 import ../rules/rig { Rig }
 import ../tricks/kept { Kept, free_name, full_shelf, newest_first, next_place }
-import ../tricks/recording { Snapshot }
+import ../tricks/recording { Snapshot, highlight_of }
 import ../tricks/trick { Name, Thumbs, Trick }
 
 // This area outlasts a crash of the browser.
 const area = page.StorageArea.unsent
 const prefix = "trick/"
 
+// A picture may come late, so it has its own key too, and saving it can't undo a change to its
+// trick.
+const picture_prefix = "trick-picture/"
+
 var saved = read_all()
+pub var pictures = read_pictures()
 
 // The tricks that the browser wouldn't save, which last until the page is left.
 pub var unsaved: List<Kept> = []
@@ -22,7 +29,7 @@ pub var deleted: Kept? = none
 
 pub live tricks = newest_first(@saved + @unsaved)
 
-live other_tabs = storage.watch(prefix, on.outside_change: refresh())
+live other_tabs = storage.watch("trick", on.outside_change: refresh())
 
 fn read_all() -> List<Kept> {
   Storage.keys(area).filter_map(key => {
@@ -30,8 +37,21 @@ fn read_all() -> List<Kept> {
   })
 }
 
+fn read_pictures() -> Map<Text, Snapshot> {
+  var found = Map<Text, Snapshot>()
+  for key in Storage.keys(area) {
+    id = key.strip_prefix(picture_prefix) else continue
+    found[id] = json.try_decode<Snapshot>(Storage.get(area, key) else continue) else continue
+  }
+
+  found
+}
+
 // A tab that was asleep may have missed a change, so whatever goes by the shelf does this first.
-fn refresh() { @saved = read_all() }
+fn refresh() {
+  @saved = read_all()
+  for id, picture in read_pictures() { @pictures[id] = picture }
+}
 
 // Says why, if there's no room.
 pub fn check_room() -> Bool {
@@ -45,12 +65,13 @@ pub fn check_room() -> Bool {
   false
 }
 
-// Says why, if a trick from a link isn't to be added.
-pub fn can_keep(offered: Trick) -> Bool {
+pub fn keep_linked(offered: Trick, picture: Snapshot?) {
   refresh()
-  if not @tricks.any(it => it.trick == offered) { return check_room() }
-  toasts.show("“{offered.name}” is already on the shelf.")
-  false
+  if @tricks.any(it => it.trick == offered) {
+    toasts.show("“{offered.name}” is already on the shelf.")
+  } else if check_room() {
+    add(offered, picture)
+  }
 }
 
 pub fn keep_take(rig: Rig, thumbs: Thumbs, picture: Snapshot) {
@@ -58,15 +79,17 @@ pub fn keep_take(rig: Rig, thumbs: Thumbs, picture: Snapshot) {
   add(Trick { name: free_name(@tricks), rig, thumbs }, picture)
 }
 
-pub fn add(trick: Trick, picture: Snapshot) {
+fn add(trick: Trick, take picture: Snapshot?) {
   // The place sets its key apart from those on the shelf, and the rest from any being saved just
   // now.
   place = next_place(@tricks, Clock.now().ms())
-  put(Kept { id: "{place}-{page.uuid()}", place, trick, picture })
+  id = "{place}-{page.uuid()}"
+  if picture is some(snapshot) { @pictures[id] = snapshot }
+  put(Kept { id, place, trick })
 }
 
 fn put(item: Kept) {
-  claim before Storage.set(_, key, text) { key == prefix + item.id and text is not none }
+  claim before Storage.set(_, key, text) { is_key_of(item.id, key) and text is not none }
 
   if save(item) {
     toasts.show("“{item.trick.name}” is on the shelf.", kind: :success)
@@ -84,7 +107,7 @@ fn put(item: Kept) {
 
 pub fn rename(id: Str, name: Name) {
   // It writes no other trick, and removes none.
-  claim before Storage.set(_, key, text) { key == prefix + id and text is not none }
+  claim before Storage.set(_, key, text) { is_key_of(id, key) and text is not none }
 
   refresh()
   if @unsaved.find_where(it => it.id == id) is some(i) {
@@ -102,7 +125,7 @@ pub fn rename(id: Str, name: Name) {
 }
 
 pub fn delete(id: Str) {
-  claim before Storage.set(_, key, text) { text is not none or key == prefix + id }
+  claim before Storage.set(_, key, text) { text is not none or is_key_of(id, key) }
 
   refresh()
   item = @tricks.first_where(it => it.id == id) else return
@@ -111,6 +134,7 @@ pub fn delete(id: Str) {
     return
   }
 
+  _ = Storage.set(area, picture_prefix + id, none)
   @deleted = item
 
   // That may have made room for the ones that couldn't be saved.
@@ -128,4 +152,30 @@ pub fn take_back() {
   if not @tricks.any(it => it.id == item.id) { put(item) }
 }
 
-fn save(item: Kept) -> Bool { Storage.set(area, prefix + item.id, item.write()) }
+fn save(item: Kept) -> Bool {
+  is_saved = Storage.set(area, prefix + item.id, item.write())
+  if is_saved { save_picture(item.id) }
+  is_saved
+}
+
+// If there's no room for it, it's just worked out again on the next visit.
+fn save_picture(id: Str) {
+  claim before Storage.set(_, key, text) { key == picture_prefix + id and text is not none }
+
+  if @pictures.get(id) is some(picture) {
+    _ = Storage.set(area, picture_prefix + id, json.encode(picture))
+  }
+}
+
+spec fn is_key_of(id: Str, key: Str) -> Bool { key == prefix + id or key == picture_prefix + id }
+
+live unpictured = @tricks.first_where(it => not @pictures.has(it.id))
+
+// A trick from a link is kept at once, even if its picture isn't ready.
+task find_picture {
+  restart on @unpictured
+
+  item = copy (@unpictured else return)
+  @pictures[item.id] = await worker.run(() => highlight_of(item.trick)) else return
+  if @saved.has(item) { save_picture(item.id) }
+}

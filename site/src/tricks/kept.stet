@@ -1,25 +1,24 @@
 // The tricks on the shelf, and how each is saved.
 import json { Json }
 import ./notation
-import ./recording { Snapshot }
 import ./trick { Name, Trick }
 
 // With this many tricks, no more can be recorded or kept from a link.
 pub const full_shelf = 24
 
 // `place` is higher for a newer trick, and never changes.
-pub data Kept { key id: Text, place: Int, trick: Trick, picture: Snapshot }
+pub data Kept { key id: Text, place: Int, trick: Trick }
 
-data Saved { place: Int, trick: Text, picture: Snapshot }
+data Saved { place: Int, trick: Text }
 Saved is Json { is_saved = true }
 
 pub fn Kept.write(self) -> Text {
-  json.encode(Saved { place: @place, trick: notation.write(@trick), picture: @picture })
+  json.encode(Saved { place: @place, trick: notation.write(@trick) })
 }
 
 pub fn Kept.parse(id: Str, text: Str) -> Kept? {
   saved = try json.try_decode<Saved>(text)
-  Kept { id, place: saved.place, trick: try notation.parse(saved.trick), picture: saved.picture }
+  Kept { id, place: saved.place, trick: try notation.parse(saved.trick) }
 }
 
 pub fn newest_first(shelf: [Kept]) -> List<Kept> {

@@ -1,9 +1,8 @@
 import ../rules/rig { classic }
-import ./recording { highlight_of }
 
 fn kept(name: Name, place: Int = 0) -> Kept {
   trick = Trick { name, rig: classic, thumbs: [none] }
-  Kept { id: name, place, trick, picture: highlight_of(trick) }
+  Kept { id: name, place, trick }
 }
 
 fn name_after(names: [Name]) -> Text { free_name(names.map(name => kept(name))) }

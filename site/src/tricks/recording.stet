@@ -1,4 +1,5 @@
 // A take as it's being performed: what the thumb has done, and its most telling moment so far.
+import json { Json }
 import ../drawing/camera { Camera, first_turn }
 import ../drawing/picture { Layer }
 import ../physics/figure { Figure }
@@ -10,11 +11,14 @@ import ../rules/rig { Rig }
 import ./trick { Trick, most_steps }
 
 pub data Snapshot { plate: Plate, still: Still }
+Snapshot is Json { is_saved = true }
 
 fn Snapshot.new(dog: Motion) -> Snapshot { Snapshot { plate: dog.puppet.plate, still: Still(dog) } }
 
-pub fn layers(rig: Rig, snapshot: Snapshot) -> List<Layer> {
-  picture.layers(snapshot.still.pose(rig, snapshot.plate), Camera(first_turn))
+// Until there's a snapshot, the dog is drawn standing.
+pub fn layers(rig: Rig, snapshot: Snapshot?) -> List<Layer> {
+  dog = if snapshot is some(it) { it.still.pose(rig, it.plate) } else { Motion(rig) }
+  picture.layers(dog, Camera(first_turn))
 }
 
 pub type Take {
@@ -49,7 +53,8 @@ pub fn Take.note(edit self, thumb: Press?, dog: Motion) {
 
 pub fn Take.is_full(self) -> Bool { @thumbs.size == most_steps }
 
-// A link carries no picture, so its trick is acted out to find one.
+// A link carries no picture, so its trick is acted out to find one. That can take seconds, so call
+// this in a worker.
 pub fn highlight_of(trick: Trick) -> Snapshot {
   var dog = Motion(trick.rig)
   var rehearsal = Take(dog)

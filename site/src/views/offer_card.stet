@@ -17,9 +17,7 @@ pub view OfferCard() {
   linked = offer.linked else return
 
   <section id="offer" class="offer" aria-label="A trick from a link">
-    <div class="picture">
-      if offer.picture is some(snapshot) { <Likeness rig={linked.rig} snapshot={snapshot}/> }
-    </div>
+    <div class="picture"><Likeness rig={linked.rig} snapshot={offer.picture}/></div>
     <div>
       <p>
         <strong class="trick-name">{linked.name}</strong>

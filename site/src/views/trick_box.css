@@ -18,6 +18,7 @@ li button { scroll-margin-top: 3.5rem; }
 
 .likeness { display: block; width: 100%; height: 100%; }
 .tile .likeness { height: 7.5rem; }
+.waiting { opacity: 0.45; }
 ellipse { fill: #79a851; }
 .trick-name { font-size: 0.875rem; }
 

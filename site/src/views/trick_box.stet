@@ -64,7 +64,7 @@ view Tile(item: Kept) {
         give_keys_after(event)
       }
     >
-      <Likeness rig={item.trick.rig} snapshot={item.picture}/>
+      <Likeness rig={item.trick.rig} snapshot={shelf.pictures.get(item.id)}/>
       <strong class="trick-name">{item.trick.name}</strong>
       <span class="length muted">{seconds(item.trick.thumbs.size)}</span>
       if shelf.unsaved.any(it => it.id == item.id) { <span class="badge danger">"Not saved"</span> }
@@ -136,8 +136,13 @@ view NameForm(item: Kept, on.close) {
   </form>
 }
 
-pub view Likeness(rig: Rig, snapshot: Snapshot) {
-  <svg class="likeness" viewBox="-95 -115 190 175" aria-hidden="true">
+pub view Likeness(rig: Rig, snapshot: Snapshot?) {
+  <svg
+    class="likeness"
+    class.waiting={snapshot is none}
+    viewBox="-95 -115 190 175"
+    aria-hidden="true"
+  >
     <ellipse rx="56" ry="15"/>
     <Dog layers={recording.layers(rig, snapshot)}/>
   </svg>
