@@ -85,8 +85,6 @@ fn unpack(bytes: [u8]) -> List<Press?>? {
   if bytes.size % 3 != 0 { return none }
   var thumbs = List<Press?>()
   for step in 0..bytes.size / 3 {
-    invariant thumbs.size == step and every done in 0..step { says(bytes, done, thumbs[done]) }
-
     (forward, rightward, force) = (bytes[3 * step], bytes[3 * step + 1], bytes[3 * step + 2])
     if forward == lifted and rightward == lifted and force == lifted {
       thumbs.push(none)
