@@ -25,6 +25,16 @@ const speed_kept = 0.99
 const max_strain = 1.0
 const max_corrections = 6
 
+// A poking finger moves this far in its one step.
+const poke_speed = 2.0
+
+// The finger gives way to a part that's held fast. It leans harder on the body, or a heap would
+// hardly stir.
+table poke_firmness(link: Link) -> F64 {
+  :body => 200.0
+  else  => 7.0
+}
+
 const no_changes = List.filled(unknown_count, 0.0)
 
 // `center` is in the link's own frame, and `spread` is how far its mass is from there on average.
@@ -44,6 +54,14 @@ fn weight_of(bead: Int) -> Weight {
   Weight { link: :bead(bead), mass: size.mass, center, spread: size.radius * 0.7 }
 }
 
+// A finger's shove. `at` is in the link's own frame, so it stays on a part that moves.
+pub data Poke { link: Link, at: Vector, way: Vector }
+
+// A shove on whatever point of a link is at `point` just now.
+pub fn Poke.new(figure: Figure, link: Link, point: Vector, way: Vector) -> Poke {
+  Poke { link, at: frame_of(figure, link).inverse().transform_point(point), way }
+}
+
 pub type Motion {
   pub readonly puppet: Puppet,
   pub readonly figure: Figure,
@@ -55,7 +73,11 @@ pub type Motion {
   pub readonly swing: Vector = zero,
   swing_speed: Vector = zero,
   // How many steps ago the plate last moved.
-  pub readonly steps_held: Int = steps_per_second,
+  steps_held: Int = steps_per_second,
+  // The same, unless the dog has been poked since.
+  steps_in_peace: Int = steps_per_second,
+  // The pokes that are still to be given. A step gives one, since several at once would be a blow.
+  pokes: List<Poke> = [],
 }
   // The physics can't put a bead anywhere but where the puppet's joints say.
   claim is_threaded(@figure, @puppet)
@@ -65,7 +87,11 @@ pub fn Motion.new(rig: Rig, plate: Plate = Plate {}) -> Motion {
   claim are_hips_joined(result.figure)
 
   var dog = Motion.posed(Puppet(rig, plate, seated), anatomy.standing_body)
-  if plate != (Plate {}) { dog.steps_held = 0 }
+  if plate != (Plate {}) {
+    dog.steps_held = 0
+    dog.steps_in_peace = 0
+  }
+
   proof standing_joins_the_hips(dog.figure, dog.puppet)
   dog
 }
@@ -86,7 +112,23 @@ pub fn Motion.rethread(edit self, rig: Rig) {
 
 // A heap can go on creeping for ever, so it's taken to have settled after a few seconds.
 pub fn Motion.is_settled(self) -> Bool {
-  @steps_held >= steps_per_second * (if @puppet.plate == Plate {} { 1 } else { 5 })
+  @steps_in_peace >= steps_per_second * (if @puppet.plate == Plate {} { 1 } else { 5 })
+}
+
+// Whether the plate has snapped home within the last second.
+pub fn Motion.has_just_sprung(self) -> Bool {
+  @puppet.plate == Plate {} and @steps_held < steps_per_second
+}
+
+// Wakes the dog, and leaves the shove for a step to give.
+pub fn Motion.poke(edit self, poke: Poke) {
+  // A poke leaves the plate, the threading and the pose alone. Only a step moves the dog, and
+  // what's claimed of a step holds whatever pokes it gives.
+  claim identical(@puppet, old @puppet) and identical(@figure, old @figure)
+  claim not @is_settled()
+
+  @pokes.push(poke)
+  @steps_in_peace = 0
 }
 
 pub fn Motion.is_resting(self, goal: Plate) -> Bool { @puppet.plate == goal and @is_settled() }
@@ -111,10 +153,12 @@ pub fn Motion.step(edit self, goal: Plate) {
 
   plate = @puppet.plate.toward(goal)
   @steps_held = if plate == @puppet.plate { @steps_held + 1 } else { 0 }
+  @steps_in_peace = min(@steps_in_peace + 1, @steps_held)
   @swing_ears()
   urges = weights.map(weight => @urge(weight))
   @earlier = @figure
-  @changes = @advance(plate, urges, copy @changes)
+  poke = if @pokes.is_empty() { none } else { some(@pokes.remove(0)) }
+  @changes = @advance(plate, urges, copy @changes, poke: poke)
   @mend_hips()
 
   // Now and then the legs lock against each other. A jerk frees them, as it would in the real toy,
@@ -189,7 +233,13 @@ fn Motion.urge(self, weight: Weight) -> Urge {
 }
 
 // Makes the move that comes closest to the urges, and returns its changes to the unknowns.
-fn Motion.advance(edit self, plate: Plate, urges: [Urge], take guess: List<F64>) -> List<F64> {
+fn Motion.advance(
+  edit self,
+  plate: Plate,
+  urges: [Urge],
+  take guess: List<F64>,
+  poke: Poke? = none,
+) -> List<F64> {
   claim @puppet.plate == plate and @puppet.rig == old @puppet.rig
 
   links = Linkage(@puppet, @figure)
@@ -201,6 +251,12 @@ fn Motion.advance(edit self, plate: Plate, urges: [Urge], take guess: List<F64>)
       problem.near(links.travel(weight.link, center, axis), urges[i].move.dot(axis), weight.mass)
       problem.near(links.turning(weight.link, axis), urges[i].spin.dot(axis), inertia)
     }
+  }
+
+  // A finger can't push a part that's already going as fast as it is.
+  if poke is some(it) {
+    point = frame_of(@figure, it.link).transform_point(it.at)
+    problem.at_least(links.travel(it.link, point, it.way), poke_speed, poke_firmness(it.link))
   }
 
   add_tethers(edit problem, @puppet, plate, @figure, links)

@@ -2,7 +2,7 @@
 import ../drawing/camera { Camera }
 import ../drawing/picture
 import ../drawing/works
-import ../rules/plate { Plate, Press }
+import ../rules/plate { Press }
 import ../state/hand
 import ../state/toy
 import ./base { Base }
@@ -33,7 +33,7 @@ pub view Stage() {
     on.pointercancel={@dragging.retain(id => id != event.id)}
   >
     <Table/>
-    <g class.sprung={toy.dog.puppet.plate == Plate {} and not toy.dog.is_settled()}>
+    <g class.sprung={toy.dog.has_just_sprung()}>
       <Base puppet={toy.dog.puppet} figure={toy.dog.figure} camera={@viewpoint}/>
       <Dog layers={picture.layers(toy.dog, @viewpoint)}/>
       for bead in toy.clicks.keys() {
