@@ -12,7 +12,7 @@ pub const rise = elevation.cos()
 // The toy's turn when the page opens, which shows the dog's face and its right side.
 pub const first_turn = 0.38
 
-pub type Camera { across: Vector, down: Vector, pub readonly toward: Vector }
+pub type Camera { pub readonly across: Vector, down: Vector, pub readonly toward: Vector }
 
 // `turn` is how far the dog's nose is turned from the right toward the viewer, in radians.
 pub fn Camera.new(turn: F64) -> Camera {

@@ -2,6 +2,7 @@
 import ../physics/anatomy { Ball, build }
 import ../physics/figure { far_end }
 import ../physics/geometry { Frame, vector }
+import ../physics/linkage { Link }
 import ../physics/motion { Motion }
 import ../rules/beads { Bead, Leg, bead_count, head, legs }
 import ./face
@@ -10,7 +11,8 @@ import ./lathe { Turning }
 pub type Paint = sable | cream | umber | black | pink
 
 // `prominence` draws a part as if it were that much nearer, for one that's set into another.
-pub data Part { turning: Turning, paint: Paint, prominence: F64 = 0.0 }
+// `link` is what takes the shove when the part is poked.
+pub data Part { turning: Turning, paint: Paint, prominence: F64 = 0.0, link: Link = :body }
 
 // The same part, carried along by a frame.
 pub fn Part.on(self, frame: Frame) -> Part {
@@ -52,7 +54,7 @@ pub fn carve(dog: Motion) -> List<Part> {
       profile: :bead(dog.puppet.rig.shapes[bead]),
     }
 
-    Part { turning, paint: paint_of(bead) }
+    Part { turning, paint: paint_of(bead), link: :bead(bead) }
   })
 
   parts.push(ball(figure.body, anatomy.chest, :cream))
@@ -77,6 +79,8 @@ fn paw(leg: Leg) -> Part {
     turning: Turning { foot: heel, crown: toe, radius: 4.6, profile: :ball },
     paint: :cream,
     prominence: -2.0,
+    // A paw is glued down, so it passes a poke on to the bead that stands on it.
+    link: :bead(leg.first),
   }
 }
 

@@ -1,6 +1,7 @@
 // The collie's head. Everything here is measured in the face's frame.
 import ../physics/geometry { Frame, Vector, up, vector }
 import ../physics/motion { Motion }
+import ../rules/beads { head }
 import ./carving { Paint, Part }
 import ./lathe { Profile, Turning }
 
@@ -9,8 +10,10 @@ const drowsy_head_height = 62.0
 const fallen_body_height = 26.0
 
 pub fn skull(face: Frame) -> Part {
-  part(vector(-12.0, 0.5, 0.0), vector(15.0, -0.5, 0.0), 11.5, :ball, :sable).on(face)
+  on_head(part(vector(-12.0, 0.5, 0.0), vector(15.0, -0.5, 0.0), 11.5, :ball, :sable), face)
 }
+
+fn on_head(piece: Part, face: Frame) -> Part { Part { ..piece.on(face), link: :bead(head) } }
 
 pub fn features(dog: Motion) -> List<Part> {
   face = dog.figure.face()
@@ -24,7 +27,7 @@ pub fn features(dog: Motion) -> List<Part> {
     parts += ear(side, flop) + eye(side, face.at.y, dog.figure.body.at.y)
   }
 
-  parts.map(it => it.on(face))
+  parts.map(it => on_head(it, face))
 }
 
 fn snout(flop: Vector) -> List<Part> {

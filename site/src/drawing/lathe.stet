@@ -88,10 +88,35 @@ pub fn Sketch.new(turning: Turning, camera: Camera) -> Sketch {
 }
 
 pub fn Sketch.outline(self) -> Text {
+  var path = ""
+  @trace((along, across) => @add(edit path, along, across))
+  path + "Z"
+}
+
+// Whether a point on the paper is inside the outline.
+pub fn Sketch.covers(self, x: F64, y: F64) -> Bool {
+  (right, down) = (x - @foot.x, y - @foot.y)
+  (point_along, point_across) = (right * @dx + down * @dy, down * @dx - right * @dy)
+  var corners = List<(F64, F64)>()
+  @trace((along, across) => corners.push((along - point_along, across - point_across)))
+
+  // From inside, a ray along the axis crosses the outline an odd number of times.
+  var is_inside = false
+  for i, from in corners {
+    to = corners[(i + 1) % corners.size]
+    if (from.1 > 0.0) == (to.1 > 0.0) { continue }
+    if from.0 + (to.0 - from.0) * from.1 / (from.1 - to.1) > 0.0 { is_inside = not is_inside }
+  }
+
+  is_inside
+}
+
+// Visits the outline's corners in order, as distances along the axis and across it.
+fn Sketch.trace(self, visit: fn(F64, F64)) {
   match @profile {
-    :bead(shape) => @wrap(bead_rings[Int(shape)])
-    :ball => @wrap(ball_rings)
-    :taper => @wrap(taper_rings)
+    :bead(shape) => @wrap(bead_rings[Int(shape)], visit)
+    :ball => @wrap(ball_rings, visit)
+    :taper => @wrap(taper_rings, visit)
   }
 }
 
@@ -115,18 +140,15 @@ pub fn Sketch.rim(self) -> Text {
 
 // Each ring is an ellipse on the paper. In each direction, the outline passes through the point
 // that's furthest out on any of them.
-fn Sketch.wrap(self, rings: [Ring]) -> Text {
+fn Sketch.wrap(self, rings: [Ring], visit: fn(F64, F64)) {
   flatness = @facing * @facing
-  var path = ""
   for direction in compass {
     (cosine, sine) = direction
     bulge = (flatness * cosine * cosine + sine * sine).sqrt()
     ring = furthest(rings, @length * cosine, @radius * bulge)
     scale = @radius * ring.width / bulge
-    @add(edit path, @length * ring.height + scale * flatness * cosine, scale * sine)
+    visit(@length * ring.height + scale * flatness * cosine, scale * sine)
   }
-
-  path + "Z"
 }
 
 fn furthest(rings: [Ring], by_height: F64, by_width: F64) -> Ring {
