@@ -16,6 +16,8 @@ import ./views/offer_card { OfferCard }
 import ./views/stage { Stage }
 import ./views/take_timer { TakeTimer }
 
+with sound.Fingertip = sound.Loudspeaker {}
+
 // A new Motion comes with a new plate, so the page has to change its dog by `rethread`. The last
 // two exceptions only make a trick's picture, and hand no Motion back.
 claim never uses Motion.posed except [

@@ -5,6 +5,7 @@ import ./drawing/paths
 import ./physics/geometry { Vector }
 import ./rules/plate { Press }
 import ./rules/rig { classic }
+import ./state/sound { Fingertip }
 import ./tricks/kept { Kept }
 import ./tricks/recording { highlight_of }
 import ./tricks/trick { Trick }
@@ -22,6 +23,7 @@ pub const head = 19
 pub const tail_tip = 24
 pub const chest = 25
 pub const rump = 27
+pub const nose = 39
 
 fn outline(tab: BrowserTab, part: Int) -> Text {
   tab.attribute(css("#toy [data-part='{part}'] .outline"), "d") else panic("not drawn")
@@ -61,6 +63,36 @@ pub fn bare_length(tab: BrowserTab, string: Str) -> F64 {
 pub fn slacks(tab: BrowserTab) -> Text { tab.texts(css(".gauge .amount")).join(", ") }
 
 pub const all_taut = "taut, taut, taut, taut, taut, taut"
+pub const bowing = "16.7 mm, 16.7 mm, taut, taut, 20.6 mm, taut"
+pub const all_slack = "20.0 mm, 20.0 mm, 20.0 mm, 20.0 mm, 20.0 mm, 20.0 mm"
+
+// The furthest that a part gets to the left and to the right of where it is now, in half a second.
+// The gauges have to stay as they are.
+pub fn sway(tab: BrowserTab, part: Int) -> (F64, F64) {
+  (start, gauges) = (middle(tab, part).x, slacks(tab))
+  var left = 0.0, right = 0.0
+  for _ in 0..15 {
+    wait(33ms)
+    expect slacks(tab) == gauges
+    left = max(left, start - middle(tab, part).x)
+    right = max(right, middle(tab, part).x - start)
+  }
+
+  (left, right)
+}
+
+pub fn is_still(tab: BrowserTab) -> Bool {
+  before = outlines(tab)
+  wait(200ms)
+  outlines(tab) == before
+}
+
+// Stands in for the loudspeaker, so that `Fingertip.knock.calls` has the pokes that were heard.
+pub data Listener {}
+
+pub Listener is Fingertip {
+  fn knock(self) {}
+}
 
 // The shelf's tiles, from first to last.
 pub fn names(tab: BrowserTab) -> List<Text> { tab.texts(css(".shelf .trick-name")) }

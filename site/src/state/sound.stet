@@ -43,12 +43,35 @@ pub fn play(noises: [Noise]) {
   }
 }
 
+// Call this from the handler of a poke.
+pub fn play_poke() {
+  if @is_on { Fingertip.knock() }
+}
+
+// A poke's knock goes through a port, so that a test can count them.
+pub port Fingertip {
+  knock()
+}
+
+pub data Loudspeaker {}
+
+pub Loudspeaker is Fingertip {
+  fn knock(self) { knock_softly() }
+}
+
+// A poke may be the page's first press, and then its knock waits for the sound to start.
+fn knock_softly() {
+  allow()
+  context = @audio else return
+  knock(context, context.current_time, 26.0, 0.06, loudness: 0.07)
+}
+
 // A struck block rings briefly on two notes that aren't in tune, and lower if it's larger.
-fn knock(context: AudioContext, start: F64, size: F64, seconds: F64) {
+fn knock(context: AudioContext, start: F64, size: F64, seconds: F64, loudness: F64 = 0.13) {
   for overtone in [1.0, 2.37] {
     tone = OscillatorNode(context, frequency: overtone * 11_000.0 / size)
     volume = GainNode(context)
-    volume.gain.set_value_at_time(0.13 / overtone, start)
+    volume.gain.set_value_at_time(loudness / overtone, start)
     volume.gain.exponential_ramp_to_value_at_time(0.001, start + seconds / overtone)
     tone.connect(volume)
     volume.connect(context.destination)

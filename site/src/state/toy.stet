@@ -1,7 +1,7 @@
 // The toy on the table, which moves until it has settled.
 import ../faints/spotter { Spotter }
 import ../physics/clatter { Clatter }
-import ../physics/motion { Motion, steps_per_second }
+import ../physics/motion { Motion, Poke, steps_per_second }
 import ../rules/beads { Bead }
 import ../rules/plate { Plate, Press }
 import ../tricks/show { Show }
@@ -64,6 +64,13 @@ pub fn record() -> Bool {
   @spotter = Spotter()
   if is_plate_home() { recorder.get_ready() } else { recorder.arm() }
   true
+}
+
+pub fn poke(shove: Poke) {
+  // A trick has no pokes in it, so one in its take or its playing would make the two differ.
+  if recorder.phase == :rolling or @demonstration is some(:trick(_)) { return }
+  @dog.poke(shove)
+  sound.play_poke()
 }
 
 fn is_plate_home() -> Bool { @dog.puppet.plate == Plate {} }

@@ -1,14 +1,11 @@
 import test_tabs { BrowserTab, becomes_true, css, wait }
 import ../drawing/paths
 import ../helpers {
-  all_taut, chest, head, height, hold, is_standing, lengths, names, open_tricks, outlines, record,
-  slacks, tile,
+  all_slack, all_taut, bowing, chest, head, height, hold, is_standing, lengths, names, open_tricks,
+  outlines, record, slacks, tile,
 }
 
 with test_tabs
-
-const bowing = "16.7 mm, 16.7 mm, taut, taut, 20.6 mm, taut"
-const all_slack = "20.0 mm, 20.0 mm, 20.0 mm, 20.0 mm, 20.0 mm, 20.0 mm"
 
 fn caption(tab: BrowserTab) -> Text { tab.texts(css(".caption p > *")).join(": ") }
 

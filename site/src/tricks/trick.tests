@@ -136,3 +136,13 @@ test "a trick is the same every time, whatever the dog was doing before the take
     tab.click("Tricks")
   }
 }
+
+fn bow_and_poke(tab: BrowserTab, move: Int) {
+  if move == 0 { tab.key_down("right") }
+  if move % 20 == 10 { tab.press("p") }
+}
+
+test "a take that's poked at is the same poses from a link" {
+  set_time_limit(240s)
+  perform_and_send(1500ms, bow_and_poke, tab => tab.key_up("right"))
+}

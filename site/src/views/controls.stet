@@ -12,7 +12,7 @@ pub view Controls() {
   <section class="controls" aria-label="The plate">
     <div>
       <Pad/>
-      <p id="pad-keys">"Keys: " <kbd>"Space"</kbd> " and arrows"</p>
+      <p id="pad-keys">"Keys: " <kbd>"Space"</kbd> " and arrows. " <kbd>"P"</kbd> " pokes."</p>
     </div>
     <div>
       <h2>"Slack in each string"</h2>

@@ -1,6 +1,8 @@
 // The plate as a map, with the dog's nose to the right. It can be pressed anywhere.
 import browser
 import math { tau }
+import ../drawing/aim
+import ../drawing/camera { Camera }
 import ../rules/beads { Limb }
 import ../rules/plate { Peg, Press }
 import ../rules/rig { Rig }
@@ -23,7 +25,7 @@ pub view Pad() {
     on.pointerup={hand.lift(event.id)}
     on.pointercancel={hand.lift(event.id)}
     on.contextmenu.prevent={}
-    on.keydown={hand.key_down(event)}
+    on.keydown={if event.key is "p" | "P" { poke_head(event) } else { hand.key_down(event) }}
     on.keyup={hand.key_up(event)}
     on.blur={hand.drop_keys()}
   >
@@ -33,6 +35,12 @@ pub view Pad() {
       }
     </PlateMap>
   </div>
+}
+
+fn poke_head(event: KeyEvent) {
+  if event.alt or event.ctrl or event.meta { return }
+  event.prevent_default()
+  if not event.repeat { toy.poke(aim.poke_head_right(toy.dog, Camera(hand.turn))) }
 }
 
 // The plate's map may be out of sight, above a drawer that's being used.
