@@ -35,6 +35,9 @@ view Page() {
       <hgroup>
         <h1>"The Collapsing Collie"</h1>
         <p>"Press and hold the base, in the middle or near an edge."</p>
+        <p>
+          if toy.can_be_poked { "Poke the dog while it's down." } else { "No poking during a trick." }
+        </p>
       </hgroup>
       <Stage/>
       <Caption/>

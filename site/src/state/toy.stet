@@ -42,6 +42,9 @@ pub live press: Press? = match (@demonstration, @steps_shown) {
   else => none
 }
 
+// A trick has no pokes in it, so one in its take or its playing would make the two differ.
+pub live can_be_poked = recorder.phase != :rolling and @demonstration is not some(:trick(_))
+
 live goal = @press?.plate() else Plate {}
 
 // This is only for when the page opens, since its plate is at rest.
@@ -67,8 +70,7 @@ pub fn record() -> Bool {
 }
 
 pub fn poke(shove: Poke) {
-  // A trick has no pokes in it, so one in its take or its playing would make the two differ.
-  if recorder.phase == :rolling or @demonstration is some(:trick(_)) { return }
+  if not @can_be_poked { return }
   @dog.poke(shove)
   sound.play_poke()
 }

@@ -102,10 +102,12 @@ test "a poke doesn't begin a take or end one, and is only heard outside it" {
   tab.press("p")
   wait(200ms)
   expect tab.is_visible("Press to begin") and knocks() == 1
+  expect tab.is_visible("Poke the dog while it's down.")
   hold(tab, "right", 200ms)
   tab.press("p")
   wait(200ms)
   expect tab.is_visible("Recording") and knocks() == 1
+  expect tab.is_visible("No poking during a trick.")
   tab.click("Stop")
   tab.press("p")
   expect lengths(tab) == ["0.4 s"] and knocks() == 2

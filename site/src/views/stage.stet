@@ -1,7 +1,10 @@
-// The toy on its table. Its base can be pressed, and a drag anywhere else turns it round.
+// The toy on its table. Its base can be pressed, the dog can be poked, and a drag anywhere but on
+// the base turns it round.
+import ../drawing/aim
 import ../drawing/camera { Camera }
 import ../drawing/picture
 import ../drawing/works
+import ../physics/motion { Poke }
 import ../rules/plate { Press }
 import ../state/hand
 import ../state/toy
@@ -12,25 +15,65 @@ import ../physics/anatomy
 
 const radians_per_pixel = 0.01
 
+// A pointer that strays further than this from where it went down is a drag, in pixels.
+const poke_leeway = 6.0
+
+// The piece of the paper that's always in sight, in millimeters.
+const scene_top = -124.0
+const scene_width = 200.0
+const scene_height = 208.0
+
+// A pointer that's down on the picture. `poke` is what lifting it would do, and `owed` is how far
+// it has moved to the right without turning the toy.
+data Touch { id: Int, from_x: F64, from_y: F64, poke: Poke?, owed: F64 = 0.0 }
+
+fn Touch.has_strayed(self, event: PointerEvent) -> Bool {
+  (event.client_x - @from_x).hypot(event.client_y - @from_y) > poke_leeway
+}
+
 pub view Stage() {
-  // The pointers that are dragging the picture. The latest one turns the toy, until it lifts.
-  var dragging: List<Int> = []
+  // The latest of these turns the toy, until it lifts.
+  var touches: List<Touch> = []
   live viewpoint = Camera(hand.turn)
+
+  fn put_down(event: PointerEvent) {
+    (x, y) = on_paper(event)
+    poke = aim.poke_at(toy.dog, @viewpoint, x, y)
+    forget(event.id)
+    @touches.push(Touch { id: event.id, from_x: event.client_x, from_y: event.client_y, poke })
+  }
+
+  fn slide(event: PointerEvent) {
+    i = @touches.find_where(it => it.id == event.id) else return
+    if @touches[i].has_strayed(event) { @touches[i].poke = none }
+    if i == @touches.size - 1 { @touches[i].owed += event.dx }
+    if @touches[i].poke is none {
+      hand.turn_by(-replace(edit @touches[i].owed, 0.0) * radians_per_pixel)
+    }
+  }
+
+  fn lift(event: PointerEvent) {
+    touch = @touches.first_where(it => it.id == event.id) else return
+    if touch.poke is some(poke) and not touch.has_strayed(event) { toy.poke(poke) }
+    forget(event.id)
+  }
+
+  fn forget(id: Int) { @touches.retain(it => it.id != id) }
 
   <svg
     id="toy"
-    viewBox="-100 -124 200 208"
+    viewBox="{-scene_width / 2.0} {scene_top} {scene_width} {scene_height}"
     role="img"
     aria-label="A collie made of wooden beads"
     // Otherwise the focus would leave the plate, which lets go of any keys that are held.
     on.mousedown.prevent={}
-    on.pointerdown={if event.button == 0 { @dragging.push(event.id) }}
-    on.pointermove={if @dragging.last() == event.id { hand.turn_by(-event.dx * radians_per_pixel) }}
+    on.pointerdown={if event.button == 0 { put_down(event) }}
+    on.pointermove={slide(event)}
     on.pointerup={
-      @dragging.retain(id => id != event.id)
+      lift(event)
       if not event.touch { give_keys_to_the_plate() }
     }
-    on.pointercancel={@dragging.retain(id => id != event.id)}
+    on.pointercancel={forget(event.id)}
   >
     <Table/>
     <g class.sprung={toy.dog.has_just_sprung()}>
@@ -63,6 +106,13 @@ view Table() {
   </linearGradient>
   <rect x="-600" y="22" width="1200" height="400" fill="url(#tabletop)"/>
   <path class="planks" d="M-600 22h1200M-600 33h1200M-600 48h1200M-600 68h1200M-600 94h1200"/>
+}
+
+// The scene is drawn as large as it fits, in the middle of the picture.
+fn on_paper(event: PointerEvent) -> (F64, F64) {
+  scale = min(event.width / scene_width, event.height / scene_height)
+  (right, down) = ((event.x - event.width / 2.0) / scale, (event.y - event.height / 2.0) / scale)
+  (right, scene_top + scene_height / 2.0 + down)
 }
 
 // From the side, a press can only pick a point on the line that runs across the plate.

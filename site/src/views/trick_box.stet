@@ -27,9 +27,7 @@ pub view TrickBox() {
         <button class="small" on.click={shelf.take_back()}>"Take back"</button>
       </div>
     } else {
-      <p class="muted">
-        "A take begins with your first press, and can last 15 seconds. Pokes are off meanwhile."
-      </p>
+      <p class="muted">"A take begins with your first press, and can last 15 seconds."</p>
     }
   </div>
   if shelf.tricks.is_empty() {
