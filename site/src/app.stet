@@ -28,6 +28,9 @@ claim never uses Motion.posed except [
   recording.highlight_of,
 ]
 
+// Every poke has to go by the check that keeps it out of tricks.
+claim never uses Motion.poke except [toy.poke]
+
 view Page() {
   <main on.pointerup={sound.allow()} on.keydown={sound.allow()}>
     <Varnishes/>
@@ -36,7 +39,11 @@ view Page() {
         <h1>"The Collapsing Collie"</h1>
         <p>"Press and hold the base, in the middle or near an edge."</p>
         <p>
-          if toy.can_be_poked { "Poke the dog while it's down." } else { "No poking during a trick." }
+          if toy.can_be_poked {
+            "Poke the dog while it's down."
+          } else {
+            "No poking during a trick."
+          }
         </p>
       </hgroup>
       <Stage/>

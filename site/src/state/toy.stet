@@ -70,6 +70,10 @@ pub fn record() -> Bool {
 }
 
 pub fn poke(shove: Poke) {
+  // It saves nothing, so your dog and Undo stay as they are, and it doesn't rethread the toy.
+  claim never uses Storage.set
+  claim never uses Motion.rethread
+
   if not @can_be_poked { return }
   @dog.poke(shove)
   sound.play_poke()
