@@ -18,6 +18,17 @@ pub fn open_muted(address: Str = "/", browser: Str = "tab") -> BrowserTab {
   tab
 }
 
+// A touch screen has larger words and controls than a small window does.
+pub fn open_phone(width: Int, height: Int, address: Str = "/") -> BrowserTab {
+  tab = open_blank_tab()
+  tab.add_touch_screen()
+  tab.resize(width, height)
+  tab.set_frame_rate(10)
+  tab.store(:local, "sound", "false")
+  tab.visit(address)
+  tab
+}
+
 // These are the numbers of some of the drawing's parts.
 pub const head = 19
 pub const tail_tip = 24
