@@ -1,7 +1,9 @@
+import json
 import test_tabs { BrowserTab, becomes_true, css, open_tab, wait }
+import ./faints/faint { Faint }
 import ./helpers {
   all_taut, bare_length, chest, copied_address, head, height, is_standing, middle, open_muted,
-  open_tricks, outlines, retitle, rump, slacks, stock, tail_tip, tile,
+  open_phone, open_tricks, outlines, retitle, rump, slacks, stock, tail_tip, tile,
 }
 
 with test_tabs
@@ -441,4 +443,42 @@ test "on a phone, the toy stays in sight for the last of 24 tricks, and beside a
 
   tab.visit(copied_address(tab, "Trick 3"))
   expect is_in_sight(tab, css(".offer")) and tab.bounding_box(css(".offer")).y >= 400.0
+}
+
+// Everything that can be read or used in the side panel, other than the map's pegs.
+const panel_pieces =
+  "aside :is(button:not(.pegs *), input, select, h2, #pad, .gauge > *, .force > span)"
+
+fn expect_room_for_everything(tab: BrowserTab) {
+  expect tab.bounding_box("How hard to press").width >= 120.0
+  expect tab.bounding_box(css("#pad")).width >= 100.0
+  expect tab.bounding_boxes(css(".gauge svg")).count(bar => bar.width >= 20.0) == 6
+  expect not tab.overflows_horizontally(css("html, hgroup, aside, aside :not(option, svg, svg *)"))
+  pieces = tab.bounding_boxes(css(panel_pieces))
+  for i, piece in pieces {
+    expect pieces[..i].filter(other => other.overlaps(piece)) == []
+  }
+}
+
+test "on any phone, either way round, nothing is squeezed, overlapped or cut off at the sides" {
+  set_time_limit(240s)
+  tab = open_phone(320, 568)
+  stock(tab, 3)
+  tab.click("Tricks")
+  retitle(tab, "Trick 1", "W".repeat(30))
+  tab.store(:local, "faints", "\{\"names\":{json.encode(Faint.all.map(it => Text(it.name)))}}")
+  tab.visit(copied_address(tab, "W".repeat(30)))
+  tab.click("Stay down")
+  tab.press_in(css("#pad"), "space")
+  wait(1s)
+
+  tab.click(each("Faints 12/12", "Beads", "Strings", "Tricks"))
+  tab.scroll_by(css("aside"), 0.0, -2000.0)
+  for step in 0..=12 {
+    (short, long) = (320 + 14 * step, 568 + 32 * step)
+    for (width, height) in [(short, long), (long, short)] {
+      tab.resize(width, height)
+      expect_room_for_everything(tab)
+    }
+  }
 }
