@@ -1,6 +1,8 @@
 main { display: grid; grid-template-columns: minmax(0, 1fr) min(31rem, 55%); height: 100dvh; }
 
+/* On a phone that's on its side, the window is wide but this isn't, so what's in it goes by this. */
 aside {
+  container-type: inline-size;
   display: flex;
   flex-direction: column;
   gap: 0.75rem;
@@ -29,6 +31,10 @@ hgroup p { max-width: none; margin: 0.2rem 0 0; color: #cfe3dc; font-size: 1rem;
 .corner { position: absolute; right: 0.75rem; bottom: 0.75rem; display: grid; gap: 0.4rem; }
 .corner button { border: 0; border-radius: 50%; color: inherit; background: rgb(40 20 5 / 0.55); }
 .corner button:hover { background: rgb(40 20 5 / 0.8); }
+
+@media (max-width: 48rem) {
+  aside { padding-inline: 1rem; }
+}
 
 /* On a phone, the toy stays in sight while the controls scroll beneath it. */
 @media (max-aspect-ratio: 1/1) {

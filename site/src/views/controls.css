@@ -11,12 +11,15 @@ ul { display: grid; gap: 0.25rem; margin: 0; padding: 0; }
 .slack { opacity: 0.35; }
 .amount { font-variant-numeric: tabular-nums; text-align: end; }
 
-.grip { grid-column: 1 / -1; display: flex; gap: 1.25rem; align-items: center; white-space: nowrap; }
+.grip { grid-column: 1 / -1; display: flex; flex-wrap: wrap; gap: 0.6rem 1.25rem; align-items: center; white-space: nowrap; }
 .force { flex: 1; display: grid; grid-template-columns: auto 1fr 2.6em; gap: 0.6rem; align-items: center; }
-.force input { width: 100%; min-width: 0; }
+.force input { width: 8rem; min-width: 100%; }
+
+@container (max-width: 25rem) {
+  .controls { column-gap: 0.5rem; }
+  .gauge { font-size: 0.72rem; gap: 0.25rem; }
+}
 
 @media (max-width: 30rem) {
-  .controls { column-gap: 0.75rem; }
-  .gauge { font-size: 0.72rem; gap: 0.25rem; }
   #pad-keys { display: none; }
 }

@@ -2,3 +2,7 @@
 .drawer :global(p) { margin: 0; }
 
 footer { --gap: 0.2rem; margin-top: auto; padding-top: 0.5rem; border-top: 1px solid var(--border); }
+
+@container (max-width: 20rem) {
+  .names { gap: 0; justify-content: space-between; }
+}

@@ -21,6 +21,7 @@ pub view Drawers() {
 
   <tabs.Tabs
     id="drawers"
+    class="names"
     aria-label="Toy box"
     items={Drawer.all}
     selected={@open}

@@ -21,6 +21,10 @@
 .pegs button:hover { background: rgb(255 255 255 / 0.35); }
 .pegs button[aria-pressed="true"] { border: 3px solid #173d3d; }
 
-@media (max-width: 30rem) {
+@container (max-width: 25rem) {
   .strings .muted { display: none; }
+}
+
+@container (max-width: 20rem) {
+  .routes { grid-template-columns: minmax(0, 1fr); }
 }

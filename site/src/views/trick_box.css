@@ -26,5 +26,9 @@ ellipse { fill: #79a851; }
 .actions button { justify-self: stretch; padding-inline: 0.3rem; }
 .actions input, .actions small { grid-column: 1 / -1; width: 100%; min-width: 0; }
 
+@container (max-width: 22rem) {
+  .actions { grid-template-columns: minmax(0, 1fr); }
+}
+
 .deleted { display: flex; gap: 0.5rem; justify-content: space-between; align-items: center; }
 .deleted button { flex: none; }
