@@ -15,14 +15,16 @@ fn open_page() -> BrowserTab {
   tab
 }
 
-fn open_in_a_still_bow() -> BrowserTab {
+fn open_held_still(key: Str, gauges: Str) -> BrowserTab {
   tab = open_page()
   tab.click("Stay down")
-  tab.press_in(css("#pad"), "right")
+  tab.press_in(css("#pad"), key)
   wait(6s)
-  expect slacks(tab) == bowing and is_still(tab)
+  expect slacks(tab) == gauges and is_still(tab)
   tab
 }
+
+fn open_in_a_still_bow() -> BrowserTab { open_held_still("right", bowing) }
 
 // Puts the mouse down some millimeters to the right of a part's middle, and some below it.
 fn put_down_on(tab: BrowserTab, part: Int, right: F64 = 0.0, down: F64 = 0.0) {
@@ -135,7 +137,7 @@ test "the nose can be hit at any size of window, but not the wall just beside it
   }
 }
 
-test "the base takes a click where the dog hangs in front of it" {
+test "the base's side takes a click where the dog hangs in front of it" {
   set_time_limit(240s)
   tab = open_in_a_still_bow()
   tab.click("Turn the toy")
@@ -143,6 +145,35 @@ test "the base takes a click where the dog hangs in front of it" {
   before = tab.attribute(css(".thumb"), "cx")
   click_on(tab, nose)
   expect knocks() == 0 and tab.attribute(css(".thumb"), "cx") != before
+}
+
+test "a heap that's drawn in front of the lid is poked or dragged, and the press stays put" {
+  set_time_limit(240s)
+  tab = open_held_still("space", all_slack)
+  (unturned, from) = (spots(tab), middle(tab, rump))
+  click_on(tab, rump, down: 3.0)
+  expect knocks() == 1
+  (left, right) = sway(tab, rump)
+  expect left + right > 0.5 and slacks(tab) == all_slack
+
+  drag(tab, from.x, from.y + 3.0, [(30.0, 0.0), (60.0, 0.0)])
+  wait(300ms)
+  expect spots(tab) != unturned and slacks(tab) == all_slack and knocks() == 1
+}
+
+test "a press on the bare lid carries on when the dog falls under the pointer" {
+  set_time_limit(240s)
+  tab = open_page()
+  tab.point_at(css("#toy"), 0.0, 8.0)
+  tab.pointer_down()
+  wait(3s)
+  expect slacks(tab) == all_slack and not is_standing(tab)
+
+  at = middle(tab, rump)
+  tab.point_at(css("#toy"), at.x, at.y + 3.0)
+  expect tab.attribute(css(".thumb"), "cx") is not none | some("0")
+  tab.pointer_up()
+  expect becomes_true(1s, () => slacks(tab) == all_taut) and knocks() == 0
 }
 
 test "on a phone, one finger holds the base or the map while another stirs the heap" {
