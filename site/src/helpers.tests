@@ -36,7 +36,7 @@ pub const chest = 25
 pub const rump = 27
 pub const nose = 39
 
-fn outline(tab: BrowserTab, part: Int) -> Text {
+pub fn outline(tab: BrowserTab, part: Int) -> Text {
   tab.attribute(css("#toy [data-part='{part}'] .outline"), "d") else panic("not drawn")
 }
 

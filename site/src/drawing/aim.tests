@@ -1,5 +1,3 @@
-import math { pi }
-import ../physics/geometry { vector }
 import ../physics/linkage { Link }
 import ../rules/plate { Press }
 import ../rules/rig { Rig, classic }
@@ -14,21 +12,6 @@ fn fallen(rig: Rig, press: Press, steps: Int) -> Motion {
   for _ in 0..steps { dog.step(press.plate()) }
 
   dog
-}
-
-// A drawn outline goes right round a point inside it. This is none for a point that's so near an
-// edge that the path's rounding could decide.
-fn is_inside(outline: [Vector], x: F64, y: F64) -> Bool? {
-  var angle = 0.0
-  for i, from in outline {
-    to = outline[(i + 1) % outline.size]
-    (a, b) = (from - vector(x, y, 0.0), to - vector(x, y, 0.0))
-    (cross, dot) = (a.cross(b).z, a.dot(b))
-    if dot < 0.1 and cross.abs() <= 0.02 * (to - from).length() { return none }
-    angle += cross.atan2(dot)
-  }
-
-  angle.abs() > pi
 }
 
 // The parts are the beads, the body's three balls, a paw and a haunch for each leg, and the face.
@@ -47,7 +30,7 @@ fn expect_poke_as_painted(dog: Motion, camera: Camera, x: F64, y: F64) {
   for layer in picture.layers(dog, camera) {
     :wood(wood) = layer.stuff else continue
     middles[layer.id] = paths.middle(wood.outline).x
-    if (is_inside(paths.points(wood.outline), x, y) else return) { on_top = layer.id }
+    if (paths.is_inside(paths.points(wood.outline), x, y) else return) { on_top = layer.id }
   }
 
   found = poke_at(dog, camera, x, y)

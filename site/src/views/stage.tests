@@ -1,8 +1,10 @@
 import test_tabs { BrowserTab, becomes_true, css, open_tab, wait }
+import ../drawing/paths
 import ../helpers {
-  Listener, all_slack, all_taut, bowing, head, is_standing, is_still, middle, nose, outlines, rump,
-  slacks, sway,
+  Listener, all_slack, all_taut, bowing, head, is_standing, is_still, middle, nose, outline,
+  outlines, rump, slacks, sway,
 }
+import ../physics/geometry { Vector, vector }
 import ../state/sound { Fingertip }
 
 with test_tabs, Fingertip = Listener {}
@@ -174,6 +176,69 @@ test "a press on the bare lid carries on when the dog falls under the pointer" {
   expect tab.attribute(css(".thumb"), "cx") is not none | some("0")
   tab.pointer_up()
   expect becomes_true(1s, () => slacks(tab) == all_taut) and knocks() == 0
+}
+
+type Sight = dog_on_lid | dog_on_side | dog_behind_lid | bare_base
+
+// What the page has painted at a point of the base, or none if that's too near an edge to tell.
+fn sight_at(parts: [(List<Vector>, Bool)], x: F64, y: F64) -> Sight? {
+  from_middle = (x / 56.0).hypot(y / 14.94)
+  if (from_middle - 1.0).abs() < 0.02 { return none }
+  var sight = Sight.bare_base
+  for (points, is_behind) in parts {
+    if not (try paths.is_inside(points, x, y)) { continue }
+    if from_middle > 1.0 { return :dog_on_side }
+    if not is_behind { return :dog_on_lid }
+    sight = :dog_behind_lid
+  }
+
+  sight
+}
+
+test "a click anywhere on the base pokes a dog that shows in front of the lid, or else presses" {
+  set_time_limit(240s)
+  (key, turns, telling) = each(
+    ("space", 0, Sight.dog_on_lid),
+    ("right", 1, Sight.dog_on_side),
+    ("right", 5, Sight.dog_behind_lid),
+  )
+
+  tab = open_page()
+  for _ in 0..turns { tab.click("Turn the toy") }
+  tab.focus(css("#pad"))
+  tab.key_down(key)
+  wait(1s)
+
+  // No time passes from here on, so the dog stays where it is.
+  parts = List.filled_by(
+    tab.count(css("#toy [data-part]")),
+    part => (
+      paths.points(outline(tab, part)),
+      tab.count(css("#toy .behind-base > [data-part='{part}']")) == 1,
+    ),
+  )
+
+  var points = parts.map(it => (it.0[8] + it.0[24]) / 2.0)
+  for x in [-45.0, -15.0, 15.0, 45.0] {
+    for y in [-7.0, 7.0, 30.0] { points.push(vector(x, y, 0.0)) }
+  }
+
+  var seen = List<Sight>()
+  held = tab.attribute(css(".thumb"), "cy")
+  for at in points {
+    is_on_base = at.x.abs() < 55.0 and (at.y > 0.0 or (at.x / 56.0).hypot(at.y / 14.94) < 1.0)
+    if not is_on_base or at.x.abs() < 1.0 { continue }
+    sight = sight_at(parts, at.x, at.y) else continue
+    before = knocks()
+    tab.point_at(css("#toy"), at.x, at.y)
+    tab.pointer_down()
+    expect (tab.attribute(css(".thumb"), "cy") == held) == (sight == :dog_on_lid)
+    tab.pointer_up()
+    expect knocks() - before == (if sight == :dog_on_lid { 1 } else { 0 })
+    seen.push(sight)
+  }
+
+  expect seen.has(telling) and seen.has(:bare_base)
 }
 
 test "on a phone, one finger holds the base or the map while another stirs the heap" {
