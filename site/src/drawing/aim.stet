@@ -6,12 +6,16 @@ import ./camera { Camera }
 import ./carving { Part, carve }
 import ./lathe { Sketch }
 import ./picture
+import ./works
 
 // The poke for a point on the paper, or none if that's off the dog.
 pub fn poke_at(dog: Motion, camera: Camera, x: F64, y: F64) -> Poke? {
   parts = carve(dog)
   front = try picture.layers(dog, camera).last_where(layer => {
-    layer.stuff is :wood(_) and Sketch(parts[layer.id].turning, camera).covers(x, y)
+    is_hidden = layer.is_behind_base and works.is_on_lid(x, y)
+    layer.stuff is :wood(_)
+      and not is_hidden
+      and Sketch(parts[layer.id].turning, camera).covers(x, y)
   })
 
   // Otherwise the right half of an eye would shove the head one way, and the cheek beside it the
@@ -19,6 +23,11 @@ pub fn poke_at(dog: Motion, camera: Camera, x: F64, y: F64) -> Poke? {
   part = if parts[front.id].link == :bead(head) { parts[head] } else { parts[front.id] }
   is_left_half = x < camera.project(part.turning.center()).x
   shove(dog, part, if is_left_half { camera.across } else { -camera.across })
+}
+
+// The base only gives way to the dog on its lid. Its side is pressed whatever hangs in front of it.
+pub fn is_dog_on_lid(dog: Motion, camera: Camera, x: F64, y: F64) -> Bool {
+  works.is_on_lid(x, y) and poke_at(dog, camera, x, y) is not none
 }
 
 pub fn poke_head_right(dog: Motion, camera: Camera) -> Poke {

@@ -30,6 +30,7 @@ fn expect_poke_as_painted(dog: Motion, camera: Camera, x: F64, y: F64) {
   for layer in picture.layers(dog, camera) {
     :wood(wood) = layer.stuff else continue
     middles[layer.id] = paths.middle(wood.outline).x
+    if layer.is_behind_base and works.is_on_lid(x, y) { continue }
     if (paths.is_inside(paths.points(wood.outline), x, y) else return) { on_top = layer.id }
   }
 

@@ -15,6 +15,11 @@ pub const peg_ring = 33.0
 const plate_radius = 40.0
 const plate_level = 7.0 - base_height
 
+// On the paper, the lid is an ellipse that reaches this far above and below its middle.
+pub const lid_depth = base_radius * squash
+
+pub fn is_on_lid(x: F64, y: F64) -> Bool { (x / base_radius).hypot(y / lid_depth) <= 1.0 }
+
 // The front of the base's wall between two depths below the lid, and `reach` to either side.
 pub fn band(top: F64, bottom: F64, reach: F64 = base_radius) -> Text {
   bulge = squash * (base_radius * base_radius - reach * reach).sqrt()

@@ -1,6 +1,6 @@
-import ../drawing/camera { Camera, rise, squash }
+import ../drawing/camera { Camera, rise }
 import ../drawing/picture
-import ../drawing/works { band, foot_thickness, lid_thickness }
+import ../drawing/works { band, foot_thickness, lid_depth, lid_thickness }
 import ../physics/anatomy { base_height, base_radius }
 import ../physics/figure { Figure }
 import ../rules/beads { Limb }
@@ -8,7 +8,6 @@ import ../rules/puppet { Puppet }
 
 const foot_top = base_height - foot_thickness
 const window = band(lid_thickness + 1.0, foot_top - 1.0, reach: 44.0)
-const lid_depth = base_radius * squash
 
 pub view Base(puppet: Puppet, figure: Figure, camera: Camera) {
   <linearGradient id="roundness">

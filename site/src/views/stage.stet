@@ -1,5 +1,5 @@
-// The toy on its table. Its base can be pressed, the dog can be poked, and a drag anywhere but on
-// the base turns it round.
+// The toy on its table. Its base can be pressed, the dog can be poked, and a drag that doesn't
+// press the base turns it round.
 import ../drawing/aim
 import ../drawing/camera { Camera }
 import ../drawing/picture
@@ -41,6 +41,15 @@ pub view Stage() {
     poke = aim.poke_at(toy.dog, @viewpoint, x, y)
     forget(event.id)
     @touches.push(Touch { id: event.id, from_x: event.client_x, from_y: event.client_y, poke })
+  }
+
+  fn put_down_on_base(event: PointerEvent) {
+    (x, y) = on_paper_from_base(event)
+    if aim.is_dog_on_lid(toy.dog, @viewpoint, x, y) { return }
+
+    // Otherwise the picture would capture the pointer, and the base would never hear it lift.
+    event.stop_propagation()
+    if event.button == 0 { hand.put_down(event.id, spot_under(event)) }
   }
 
   fn slide(event: PointerEvent) {
@@ -86,11 +95,7 @@ pub view Stage() {
     <path
       id="base"
       d={works.silhouette()}
-      on.pointerdown={
-        // Otherwise the picture would capture the pointer, and the base would never hear it lift.
-        event.stop_propagation()
-        if event.button == 0 { hand.put_down(event.id, spot_under(event)) }
-      }
+      on.pointerdown={put_down_on_base(event)}
       on.pointermove={hand.slide(event.id, spot_under(event))}
       on.pointerup={hand.lift(event.id)}
       on.pointercancel={hand.lift(event.id)}
@@ -113,6 +118,12 @@ fn on_paper(event: PointerEvent) -> (F64, F64) {
   scale = min(event.width / scene_width, event.height / scene_height)
   (right, down) = ((event.x - event.width / 2.0) / scale, (event.y - event.height / 2.0) / scale)
   (right, scene_top + scene_height / 2.0 + down)
+}
+
+// The base's own events are measured from the corner of its outline.
+fn on_paper_from_base(event: PointerEvent) -> (F64, F64) {
+  scale = event.width / (2.0 * anatomy.base_radius)
+  (event.x / scale - anatomy.base_radius, event.y / scale - works.lid_depth)
 }
 
 // From the side, a press can only pick a point on the line that runs across the plate.
