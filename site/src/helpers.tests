@@ -33,6 +33,7 @@ pub fn open_phone(width: Int, height: Int, address: Str = "/") -> BrowserTab {
 pub const head = 19
 pub const tail_tip = 24
 pub const chest = 25
+pub const belly = 26
 pub const rump = 27
 pub const nose = 39
 
@@ -90,6 +91,19 @@ pub fn sway(tab: BrowserTab, part: Int) -> (F64, F64) {
   }
 
   (left, right)
+}
+
+// The furthest that any bead, or the nose, gets from where it is now in half a second.
+pub fn furthest_move(tab: BrowserTab) -> F64 {
+  parts = List.filled_by(25, bead => bead) + [nose]
+  start = parts.map(part => middle(tab, part))
+  var furthest = 0.0
+  for _ in 0..5 {
+    wait(100ms)
+    for i, part in parts { furthest = max(furthest, (middle(tab, part) - start[i]).length()) }
+  }
+
+  furthest
 }
 
 pub fn is_still(tab: BrowserTab) -> Bool {

@@ -1,8 +1,8 @@
 import test_tabs { BrowserTab, becomes_true, css, open_tab, wait }
 import ../drawing/paths
 import ../helpers {
-  Listener, all_slack, all_taut, bowing, head, is_standing, is_still, middle, nose, outline,
-  outlines, rump, slacks, sway,
+  Listener, all_slack, all_taut, belly, bowing, furthest_move, head, is_standing, is_still, middle,
+  nose, outline, outlines, rump, slacks, sway,
 }
 import ../physics/geometry { Vector, vector }
 import ../state/sound { Fingertip }
@@ -256,6 +256,25 @@ test "on a phone, one finger holds the base or the map while another stirs the h
   expect sway(tab, rump).1 > 1.0 and slacks(tab) == all_slack
   tab.finger_up()
   expect becomes_true(1s, () => is_standing(tab) and slacks(tab) == all_taut)
+}
+
+test "a click on a heap's body stirs it, and doesn't throw it over" {
+  set_time_limit(240s)
+  (force, gauge, turns, part) = each(("100", "20.0 mm", 6, belly), ("65", "13.0 mm", 0, rump))
+  tab = open_page()
+  tab.type("How hard to press", force)
+  tab.click("Stay down")
+  tab.press_in(css("#pad"), "space")
+  wait(7s)
+  for _ in 0..turns { tab.click("Turn the toy") }
+
+  lay = middle(tab, head)
+  click_on(tab, part, right: 3.0, down: -9.0)
+  expect furthest_move(tab) >= 1.0
+  wait(5500ms)
+  expect (middle(tab, head) - lay).length() <= 30.0
+  expect tab.texts(css(".caption strong")) == ["Total heap!"]
+  expect tab.texts(css(".gauge .amount")) == List.filled(6, Text(gauge))
 }
 
 test "a faint that a poke brings on is earned" {
