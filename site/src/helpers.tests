@@ -100,7 +100,9 @@ pub fn furthest_move(tab: BrowserTab) -> F64 {
   var furthest = 0.0
   for _ in 0..5 {
     wait(100ms)
-    for i, part in parts { furthest = max(furthest, (middle(tab, part) - start[i]).length()) }
+    for i, part in parts {
+      furthest = max(furthest, (middle(tab, part) - start[i]).length())
+    }
   }
 
   furthest

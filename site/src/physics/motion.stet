@@ -25,14 +25,16 @@ const speed_kept = 0.99
 const max_strain = 1.0
 const max_corrections = 6
 
-// A poking finger moves this far in its one step.
-const poke_speed = 2.0
+// A poking finger moves this far, in millimeters.
+const poke_length = 2.0
+
+data Finger { steps: Int, firmness: F64 }
 
 // The finger gives way to a part that's held fast. It leans harder on the body, or a heap would
-// hardly stir.
-table poke_firmness(link: Link) -> F64 {
-  :body => 200.0
-  else  => 7.0
+// hardly stir, and takes its time, or the heap would carry on and roll over.
+table finger_for(link: Link) -> Finger {
+  :body => Finger { steps: 12, firmness: 200.0 }
+  else  => Finger { steps: 1, firmness: 7.0 }
 }
 
 const no_changes = List.filled(unknown_count, 0.0)
@@ -62,6 +64,9 @@ pub fn Poke.new(figure: Figure, link: Link, point: Vector, way: Vector) -> Poke 
   Poke { link, at: frame_of(figure, link).inverse().transform_point(point), way }
 }
 
+// A poke that has begun.
+data Shove { poke: Poke, steps_left: Int }
+
 pub type Motion {
   pub readonly puppet: Puppet,
   pub readonly figure: Figure,
@@ -76,8 +81,9 @@ pub type Motion {
   steps_held: Int = steps_per_second,
   // The same, unless the dog has been poked since.
   steps_in_peace: Int = steps_per_second,
-  // The pokes that are still to be given. A step gives one, since several at once would be a blow.
+  // The pokes that are still to be given. A step begins one, since several at once would be a blow.
   pokes: List<Poke> = [],
+  shoves: List<Shove> = [],
 }
   // The physics can't put a bead anywhere but where the puppet's joints say.
   claim is_threaded(@figure, @puppet)
@@ -157,8 +163,8 @@ pub fn Motion.step(edit self, goal: Plate) {
   @swing_ears()
   urges = weights.map(weight => @urge(weight))
   @earlier = @figure
-  poke = if @pokes.is_empty() { none } else { some(@pokes.remove(0)) }
-  @changes = @advance(plate, urges, copy @changes, poke: poke)
+  pokes = @next_pokes()
+  @changes = @advance(plate, urges, copy @changes, pokes: pokes)
   @mend_hips()
 
   // Now and then the legs lock against each other. A jerk frees them, as it would in the real toy,
@@ -171,6 +177,21 @@ pub fn Motion.step(edit self, goal: Plate) {
 
   if @figure.hip_strain() <= max_strain { return }
   @stand_up()
+}
+
+// Begins a poke if one is waiting, and returns those that shove the dog in this step.
+fn Motion.next_pokes(edit self) -> List<Poke> {
+  claim identical(self, Motion { ..old self, pokes: @pokes, shoves: @shoves })
+
+  @shoves.retain(it => it.steps_left > 0)
+  if not @pokes.is_empty() {
+    poke = @pokes.remove(0)
+    @shoves.push(Shove { poke, steps_left: finger_for(poke.link).steps })
+  }
+
+  for edit shove in @shoves { shove.steps_left -= 1 }
+
+  @shoves.map(it => it.poke)
 }
 
 // Seats every bead and stops the dog dead, without moving the plate.
@@ -238,7 +259,7 @@ fn Motion.advance(
   plate: Plate,
   urges: [Urge],
   take guess: List<F64>,
-  poke: Poke? = none,
+  pokes: [Poke] = [],
 ) -> List<F64> {
   claim @puppet.plate == plate and @puppet.rig == old @puppet.rig
 
@@ -254,9 +275,10 @@ fn Motion.advance(
   }
 
   // A finger can't push a part that's already going as fast as it is.
-  if poke is some(it) {
-    point = frame_of(@figure, it.link).transform_point(it.at)
-    problem.at_least(links.travel(it.link, point, it.way), poke_speed, poke_firmness(it.link))
+  for it in pokes {
+    (point, finger) = (frame_of(@figure, it.link).transform_point(it.at), finger_for(it.link))
+    speed = poke_length / F64(finger.steps)
+    problem.at_least(links.travel(it.link, point, it.way), speed, finger.firmness)
   }
 
   add_tethers(edit problem, @puppet, plate, @figure, links)

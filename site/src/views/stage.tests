@@ -154,9 +154,7 @@ test "a heap that's drawn in front of the lid is poked or dragged, and the press
   tab = open_held_still("space", all_slack)
   (unturned, from) = (spots(tab), middle(tab, rump))
   click_on(tab, rump, down: 3.0)
-  expect knocks() == 1
-  (left, right) = sway(tab, rump)
-  expect left + right > 0.5 and slacks(tab) == all_slack
+  expect knocks() == 1 and furthest_move(tab) >= 1.0 and slacks(tab) == all_slack
 
   drag(tab, from.x, from.y + 3.0, [(30.0, 0.0), (60.0, 0.0)])
   wait(300ms)
@@ -280,12 +278,12 @@ test "a click on a heap's body stirs it, and doesn't throw it over" {
 test "a faint that a poke brings on is earned" {
   set_time_limit(240s)
   tab = open_page()
-  tab.type("How hard to press", "15")
+  tab.type("How hard to press", "50")
   tab.click("Stay down")
   tab.press_in(css("#pad"), "space")
   wait(6s)
-  expect tab.texts(css(".album .found")) == ["Polite nod"]
-  click_on(tab, rump, right: -2.0, down: -10.0)
+  expect tab.texts(css(".album .found")) == []
+  click_on(tab, rump, right: -2.0)
   wait(1500ms)
-  expect tab.texts(css(".album .found")) == ["Polite nod", "Hangdog"]
+  expect tab.texts(css(".album .found")) == ["Weak knees"]
 }
