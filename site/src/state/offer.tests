@@ -114,3 +114,22 @@ test "a dog's link still works with something else after its #" {
   tab.click("Beads")
   expect tab.is_visible("Left foreleg, bead 1: diamond") and not tab.is_visible(warning)
 }
+
+// The physics may change, but this was copied from the page as it was, and has to go on playing.
+const sent_thumbs = "q6sy".repeat(60) + "ZMgy".repeat(60)
+const sent = "/#trick=212121212121212111114444482641503.T2xkIGZsb3A.{sent_thumbs}.b4080ed2"
+
+test "a link from an earlier version has the same name, dog, length and presses" {
+  set_time_limit(120s)
+  tab = open_tricks(address: sent)
+  expect tab.texts(css(".offer p > *")) == ["Old flop", "A trick from a link, 1.0 s"]
+  tab.click("Play")
+  wait(500ms)
+  expect slacks(tab) == "3.8 mm, 10.3 mm, taut, 3.8 mm, 8.4 mm, taut"
+  wait(500ms)
+  expect slacks(tab) == "taut, 8.3 mm, taut, 8.3 mm, 3.8 mm, 3.8 mm"
+  tab.click("Keep")
+  tab.click("Use this dog: Old flop")
+  tab.click("Copy link")
+  expect tab.copied()?.ends_with("/?dog=212121212121212111114444482641503") == true
+}
