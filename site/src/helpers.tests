@@ -93,16 +93,13 @@ pub fn sway(tab: BrowserTab, part: Int) -> (F64, F64) {
   (left, right)
 }
 
-// The furthest that any bead, or the nose, gets from where it is now in half a second.
+// The furthest that any part gets from where it is now in half a second.
 pub fn furthest_move(tab: BrowserTab) -> F64 {
-  parts = List.filled_by(25, bead => bead) + [nose]
-  start = parts.map(part => middle(tab, part))
+  start = List.filled_by(tab.count(css("#toy [data-part]")), part => middle(tab, part))
   var furthest = 0.0
   for _ in 0..5 {
     wait(100ms)
-    for i, part in parts {
-      furthest = max(furthest, (middle(tab, part) - start[i]).length())
-    }
+    for part, was in start { furthest = max(furthest, (middle(tab, part) - was).length()) }
   }
 
   furthest

@@ -1,7 +1,7 @@
 import test_tabs { BrowserTab, becomes_true, css, open_tab, wait }
 import ../helpers {
-  Listener, all_slack, all_taut, bowing, hold, is_standing, is_still, lengths, middle, nose,
-  open_muted, open_tricks, outlines, record, slacks, sway, tile,
+  Listener, all_slack, all_taut, bowing, furthest_move, hold, is_standing, is_still, lengths,
+  middle, nose, open_muted, open_tricks, outlines, record, slacks, sway, tile,
 }
 import ../physics/anatomy { build }
 import ../rules/beads { limb_of }
@@ -136,4 +136,27 @@ test "a trick takes no notice of a poke, but a faint's demonstration does, and b
   bow = css(".album button", text: "Deep bow")
   unpoked = pose_in(tab, bow, false)
   expect pose_in(tab, bow, false) == unpoked and pose_in(tab, bow, true) != unpoked
+}
+
+test "under a steady press that leaves a leg all but taut, the dog comes to rest by itself" {
+  set_time_limit(240s)
+  (force, forward, rightward, gauges) = each(
+    ("100", 60.0, 60.0, "11.1 mm, 22.0 mm, 0.2 mm, 11.1 mm, 18.9 mm, 3.3 mm"),
+    ("100", 60.0, -60.0, "22.0 mm, 11.1 mm, 11.1 mm, 0.2 mm, 18.9 mm, 3.3 mm"),
+    ("100", -60.0, 60.0, "0.2 mm, 11.1 mm, 11.1 mm, 22.0 mm, 3.3 mm, 18.9 mm"),
+    ("100", -60.0, -60.0, "11.1 mm, 0.2 mm, 22.0 mm, 11.1 mm, 3.3 mm, 18.9 mm"),
+    ("50", 75.0, 50.0, "6.1 mm, 10.7 mm, taut, 3.8 mm, 9.9 mm, 0.1 mm"),
+    ("50", 60.0, -60.0, "11.0 mm, 5.5 mm, 5.5 mm, 0.1 mm, 9.4 mm, 1.6 mm"),
+  )
+
+  tab = open_muted()
+  tab.set_frame_rate(30)
+  tab.type("How hard to press", force)
+  tab.click("Stay down")
+  tab.point_at(css("#pad svg"), forward, rightward)
+  tab.pointer_down()
+  tab.pointer_up()
+  wait(4s)
+  expect slacks(tab) == gauges
+  for _ in 0..3 { expect furthest_move(tab) <= 1.0 }
 }
