@@ -29,6 +29,7 @@ const kink_rock = 0.6
 
 // This is the leash's length when there's slack enough to rock each of a leg's beads by 60°.
 const leash_length = 25.0
+const shortest_leash = 1.0
 const hoist_firmness = 200.0
 
 // A rim touches its seat at up to this many points.
@@ -109,17 +110,18 @@ fn add_hip(edit problem: Problem, figure: Figure, links: Linkage, leg: Leg) {
 // it.
 fn add_hoist(edit problem: Problem, figure: Figure, links: Linkage, leg: Leg, length: F64) {
   homeward = anatomy.standing_body.transform_point(anatomy.hip(leg)) - figure.hip(leg)
-  if homeward.length() < 1.0 { return }
+  if homeward.length() < shortest_leash { return }
   rising = links.travel(:body, figure.hip(leg), homeward.normalize_or_zero())
   problem.at_least(rising, homeward.length() - length, hoist_firmness)
 }
 
-// Narrow rims let a leg fold further on the same slack.
+// Narrow rims let a leg fold further on the same slack. A hip that's nearly home isn't hauled, so
+// the leash is never shorter than that, or it would snatch at the hip each time it strayed.
 fn leash(rig: Rig, plate: Plate, leg: Leg) -> F64 {
   var rims = 0.0
   for bead in leg.first..=leg.last { rims += rim(rig, bead) }
 
-  leash_length * to_mm(rig.leg_slack(leg, plate)) / rims
+  max(shortest_leash, leash_length * to_mm(rig.leg_slack(leg, plate)) / rims)
 }
 
 // A leg bows outward: its first bead leans away from the dog, and the rest curl back in.
