@@ -2,7 +2,7 @@ import test_tabs { BrowserTab, becomes_true, css, wait }
 import ../drawing/camera { Camera, first_turn }
 import ../faints/faint { Faint }
 import ../faints/portraits { portrait }
-import ../helpers { all_taut, is_standing, middle, open_muted, slacks }
+import ../helpers { all_taut, hold, is_standing, middle, open_muted, slacks }
 import ../rules/beads { Limb }
 
 with test_tabs
@@ -69,4 +69,29 @@ test "a demonstration matches its picture, even if it cuts another short" {
   wait(800ms)
   pick(tab, shown)
   expect becomes_true(2500ms, () => looks_like(tab, shown))
+}
+
+// Holds a key on the map, and returns all the faints that have been earned once the dog is up.
+fn found_after(tab: BrowserTab, key: Str, time: Duration) -> List<Text> {
+  tab.focus(css("#pad"))
+  hold(tab, key, time)
+  wait(1s)
+  tab.texts(css(".album .found"))
+}
+
+test "a tap doesn't earn the faint that's being demonstrated, but holding on does" {
+  set_time_limit(240s)
+  tab = open_muted()
+  tab.set_frame_rate(30)
+  for (shown, key) in [(Faint.bow, "right"), (Faint.heap, "space")] {
+    pick(tab, shown)
+    wait(1800ms)
+    expect found_after(tab, key, 300ms) == []
+    wait(1s)
+  }
+
+  expect tab.is_visible("Faints 0/12")
+  pick(tab, :bow)
+  wait(1800ms)
+  expect found_after(tab, "right", 3s) == ["Deep bow"]
 }
