@@ -95,3 +95,19 @@ test "a tap doesn't earn the faint that's being demonstrated, but holding on doe
   wait(1800ms)
   expect found_after(tab, "right", 3s) == ["Deep bow"]
 }
+
+test "a press that cuts any demonstration short earns just what it does from a standing dog" {
+  set_time_limit(600s)
+
+  // The first two are a little too short to earn anything.
+  (key, time, fair) = each(("right", 400ms, ""), ("down", 567ms, ""), ("space", 1s, "Total heap"))
+  tab = open_muted()
+  tab.set_frame_rate(30)
+  expect found_after(tab, key, time).join(", ") == fair
+  for shown in Faint.all {
+    tab.store(:local, "faints", none)
+    pick(tab, shown)
+    wait(800ms)
+    expect tab.is_visible("Faints 0/12") and found_after(tab, key, time).join(", ") == fair
+  }
+}
