@@ -84,20 +84,23 @@ fn is_plate_home() -> Bool { @dog.puppet.plate == Plate {} }
 task give_way_to_the_hand {
   run while hand.press is not none
 
-  cut_short()
+  if @demonstration is not none { start_afresh() }
+}
+
+// A press could earn a faint from a demonstration's pose, or just from the slack that it had given,
+// so it finds the toy as it is when the page opens.
+fn start_afresh() {
+  @demonstration = none
+  @dog = Motion(workshop.design)
 }
 
 task give_way_to_the_workshop {
   restart on workshop.design
 
-  cut_short()
-  recorder.stop()
-}
-
-fn cut_short() {
-  // If the dog stayed as a trick had left it, a tap would be enough to earn that faint.
-  if @demonstration is some(:trick(_)) { @dog.rethread(workshop.design) }
+  // If the dog stayed as a demonstration had left it, a tap would be enough to earn that faint.
+  if @demonstration is not none { @dog.rethread(workshop.design) }
   @demonstration = none
+  recorder.stop()
 }
 
 // A dog is rethreaded standing up. If the plate is being pressed, it then falls afresh.
