@@ -16,7 +16,8 @@ ul { display: grid; gap: 0.25rem; margin: 0; padding: 0; }
 .force input { width: 8rem; min-width: 100%; }
 
 @container (max-width: 25rem) {
-  .controls { column-gap: 0.5rem; }
+  /* The map gives way to the bars if a scroll bar takes some of the room. */
+  .controls { grid-template-columns: minmax(0, 38%) minmax(10.4rem, 1fr); column-gap: 0.5rem; }
   .gauge { font-size: 0.72rem; gap: 0.25rem; }
 }
 
