@@ -1,5 +1,6 @@
 import math { tau }
 import ../faints/spotter { Spotter }
+import ../physics/handling { fallen }
 import ../physics/motion { steps_per_second }
 import ../physics/linkage { Link }
 import ../rules/plate { Press }
@@ -9,13 +10,6 @@ import ./paths
 import ./face
 
 type Steps = Int where 0 <= it <= 30
-
-fn fallen(rig: Rig, press: Press, steps: Int) -> Motion {
-  var dog = Motion(rig)
-  for _ in 0..steps { dog.step(press.plate()) }
-
-  dog
-}
 
 // The parts are the beads, the body's three balls, a paw and a haunch for each leg, and the face.
 table link_of(id: Int) -> Link {
@@ -80,7 +74,7 @@ test "the wall takes no poke, even between the legs" {
   expect poke_at(Motion(classic), Camera(0.0), 0.0, -50.0)?.link == :body
 }
 
-fn hold(edit dog: Motion, edit spotter: Spotter, press: Press, steps: Int) {
+fn follow_and_watch(edit dog: Motion, edit spotter: Spotter, press: Press, steps: Int) {
   for _ in 0..steps {
     dog.follow(press)
     spotter.watch(dog)
@@ -92,7 +86,7 @@ test "from any of the button's views, a poke on a heap's body stirs it and leave
   set_time_limit(600s)
   press = Press.on(:center, force: each(100, 65))
   var heap = Motion(classic), watched = Spotter()
-  hold(edit heap, edit watched, press, 7 * steps_per_second)
+  follow_and_watch(edit heap, edit watched, press, 7 * steps_per_second)
   lay = carve(heap)
   for turns in 0..8 {
     viewpoint = Camera(first_turn + F64(turns) * tau / 8.0)
@@ -100,14 +94,14 @@ test "from any of the button's views, a poke on a heap's body stirs it and leave
       var dog = copy heap, spotter = copy watched, stir = 0.0
       dog.poke(shove(dog, part, viewpoint.across))
       for _ in 0..15 {
-        hold(edit dog, edit spotter, press, steps_per_second / 30)
+        follow_and_watch(edit dog, edit spotter, press, steps_per_second / 30)
         for i, it in carve(dog) {
           moved = viewpoint.project(it.turning.center() - lay[i].turning.center())
           stir = max(stir, moved.x.hypot(moved.y))
         }
       }
 
-      hold(edit dog, edit spotter, press, 5 * steps_per_second)
+      follow_and_watch(edit dog, edit spotter, press, 5 * steps_per_second)
       expect stir >= 1.0 and spotter.faint() == :heap
       expect (dog.figure.center(head) - heap.figure.center(head)).length() <= 30.0
     }

@@ -1,11 +1,9 @@
+import ../physics/handling { fallen }
 import ../rules/plate { Peg, Press }
 import ../rules/rig { classic }
 
 fn eye_strokes(press: Press) -> Int {
-  var dog = Motion(classic)
-  for _ in 0..120 { dog.step(press.plate()) }
-
-  features(dog).count(it => it.turning.radius < 1.0)
+  features(fallen(classic, press, 120)).count(it => it.turning.radius < 1.0)
 }
 
 test "the eyes are open for a sit, shut for a bow, and crossed out in a heap" {

@@ -1,3 +1,4 @@
+import ../physics/handling { fallen }
 import ../rules/beads { head, limb_of }
 import ../rules/length { to_mm }
 import ../rules/plate { Press }
@@ -8,13 +9,6 @@ import ./paths { middle, points }
 const rounding = 0.02
 
 type Steps = Int where 0 <= it <= 45
-
-fn falling(rig: Rig, press: Press, steps: Steps) -> Motion {
-  var dog = Motion(rig)
-  for _ in 0..steps { dog.step(press.plate()) }
-
-  dog
-}
 
 fn is_drawn_at(drawn: Vector, point: Vector, camera: Camera, within: F64 = rounding) -> Bool {
   (drawn - camera.project(point) * vector(1.0, 1.0, 0.0)).length() <= within
@@ -65,13 +59,13 @@ test "any falling dog is drawn in threaded order, from any side" (
   turn: u8,
 ) {
   set_time_limit(120s)
-  dog = falling(rig, press, steps)
+  dog = fallen(rig, press, steps)
   expect_beads_in_place(dog, Camera(F64(turn)))
   expect_threads_in_order(dog, Camera(F64(turn)))
 }
 
 test "a heap is drawn in threaded order, and from the back to the front" {
-  dog = falling(classic, Press.on(:center), 45)
+  dog = fallen(classic, Press.on(:center), 45)
   for turn in 0..7 {
     viewpoint = Camera(F64(turn))
     expect_beads_in_place(dog, viewpoint)

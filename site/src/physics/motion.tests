@@ -1,44 +1,19 @@
 import ../rules/beads { Limb, Shape, legs }
 import ../rules/plate { Peg }
 import ../rules/rig { classic }
+import ./handling { expect_in_one_piece, expect_to_spring_upright, expect_within_slack, hold_plate }
 
 type Steps = Int where 1 <= it <= 60
 
-fn hold(edit motion: Motion, plate: Plate, steps: Int = steps_per_second) {
-  for _ in 0..steps {
-    motion.step(plate)
-    expect_in_one_piece(motion.figure)
-    expect_within_slack(motion)
-  }
-}
-
-fn expect_in_one_piece(figure: Figure) {
-  expect figure.hip_strain() <= 1.0
-  for bead in 0..bead_count {
-    seat = figure.seat(bead)
-    expect (figure.center(bead) - seat.at).dot(seat.turn.rotate(up)) > 0.0
-    expect contacts.from_base(figure.center(bead)).0 > 0.0
-  }
-}
-
-// This measures the strings between the beads as they're placed, and doesn't trust the joints.
-fn expect_within_slack(motion: Motion) {
-  for string in Limb.all {
-    bare = motion.puppet.rig.route(string)
-      .sum(bead => (motion.figure.beads[bead].at - motion.figure.seat(bead).at).length())
-    expect bare <= to_mm(motion.puppet.slack(string)) + 1e-9
-  }
-}
-
 fn pressed(peg: Peg, rig: Rig = classic) -> Figure {
   var motion = Motion(rig)
-  hold(edit motion, Press.on(peg).plate())
+  hold_plate(edit motion, Press.on(peg).plate())
   motion.figure
 }
 
 test "left alone, the dog stands still" {
   var motion = Motion(classic)
-  hold(edit motion, Plate {})
+  hold_plate(edit motion, Plate {})
   expect (motion.figure.body.at - anatomy.standing_body.at).length() < 0.01
 }
 
@@ -67,15 +42,9 @@ test "legs of drums hold the body up where legs of diamonds let it fall" {
 test "any dog survives any handling, and springs upright" (rig: Rig, presses: [(Press, Steps); 3]) {
   set_time_limit(120s)
   var motion = Motion(rig)
-  for press in presses { hold(edit motion, press.0.plate(), steps: press.1) }
+  for press in presses { hold_plate(edit motion, press.0.plate(), steps: press.1) }
 
   expect_to_spring_upright(edit motion)
-}
-
-fn expect_to_spring_upright(edit motion: Motion) {
-  hold(edit motion, Plate {}, steps: 70)
-  expect motion.puppet.joints.all(joint => joint.gap == 0)
-  expect (motion.figure.crown(head) - Motion(motion.puppet.rig).figure.crown(head)).length() < 0.1
 }
 
 test "odd legs that lock against each other are jerked free" {
@@ -83,20 +52,20 @@ test "odd legs that lock against each other are jerked free" {
   rig.swap_all(:left_fore, :diamond)
   rig.swap_all(:right_hind, :drum)
   var motion = Motion(rig)
-  hold(edit motion, Press.on(:center).plate(), steps: 70)
-  hold(edit motion, Press.on(:back).plate())
+  hold_plate(edit motion, Press.on(:center).plate(), steps: 70)
+  hold_plate(edit motion, Press.on(:back).plate())
 }
 
 // No handling is known that needs this last resort, so it's called directly.
 test "a heap that's stood right up leaves the plate down, and falls again" {
   plate = Press.on(:center).plate()
   var motion = Motion(classic)
-  hold(edit motion, plate)
+  hold_plate(edit motion, plate)
 
   motion.stand_up()
   expect motion.figure == Motion(classic).figure and motion.puppet.plate == plate
 
-  hold(edit motion, plate)
+  hold_plate(edit motion, plate)
   expect motion.figure.body.at.y < 22.0
 }
 
@@ -200,7 +169,7 @@ test "a standing dog holds fast under a poke, and its toy doesn't hop" {
 test "pokes that come at once are all given, but a step apart" {
   plate = Press.on(:center).plate()
   var together = Motion(classic)
-  hold(edit together, plate)
+  hold_plate(edit together, plate)
   var apart = copy together
   for link in [Link.body, Link.body, Link.bead(head)] {
     jab(edit together, link, forward)
@@ -208,7 +177,7 @@ test "pokes that come at once are all given, but a step apart" {
     apart.step(plate)
   }
 
-  hold(edit together, plate, steps: 3)
+  hold_plate(edit together, plate, steps: 3)
   expect together.figure == apart.figure and together.pokes.is_empty()
 }
 
@@ -226,7 +195,7 @@ test "any dog survives any poking, even at every step, and springs upright" (
   for i in 0..140 {
     Jab { link, heading } = jabs[i / steps % 5]
     jab(edit motion, link, vector(F64(heading).cos(), 0.0, F64(heading).sin()))
-    hold(edit motion, press.plate(), steps: 1)
+    hold_plate(edit motion, press.plate(), steps: 1)
   }
 
   expect_to_spring_upright(edit motion)
