@@ -2,8 +2,9 @@ import json
 import test_tabs { BrowserTab, becomes_true, css, open_tab, wait }
 import ./faints/faint { Faint }
 import ./helpers {
-  all_taut, bare_length, chest, copied_address, head, height, is_standing, middle, open_muted,
-  open_phone, open_tricks, outlines, retitle, rump, slacks, stock, tail_tip, tile,
+  all_slack, all_taut, bare_length, bowing, caption, chest, copied_address, earned, head, height,
+  is_standing, middle, open_muted, open_phone, open_tricks, outlines, retitle, rump, sitting,
+  slacks, stock, tail_tip, tile,
 }
 
 with test_tabs
@@ -86,7 +87,7 @@ test "the gauges show the slack that each key gives" {
   expect slacks(tab) == all_taut
   tab.key_down("right")
   wait(700ms)
-  expect slacks(tab) == "16.7 mm, 16.7 mm, taut, taut, 20.6 mm, taut"
+  expect slacks(tab) == bowing
   expect tab.attribute(css(".gauge.string-neck .slack"), "width") == "20.6"
   expect tab.count(css("#toy .thread.string-left_fore")) > 0
   expect tab.count(css("#toy .thread.string-left_hind")) == 0
@@ -129,7 +130,7 @@ test "the latch keeps the dog down until it's switched off" {
   tab.click("Stay down")
   tab.press_in(css("#pad"), "space")
   wait(700ms)
-  expect slacks(tab) == "20.0 mm, 20.0 mm, 20.0 mm, 20.0 mm, 20.0 mm, 20.0 mm"
+  expect slacks(tab) == all_slack
   tab.click("Stay down")
   wait(700ms)
   expect is_standing(tab)
@@ -143,7 +144,7 @@ test "a second finger takes over the plate, and an interrupted touch lets go" {
   tab.finger_up()
   tab.finger_move(css("#pad svg"), -120.0, 0.0, finger: 2)
   wait(700ms)
-  expect slacks(tab) == "taut, taut, 16.7 mm, 16.7 mm, taut, 20.6 mm"
+  expect slacks(tab) == sitting
   tab.finger_move(css("#pad svg"), 0.0, 120.0, finger: 2)
   wait(700ms)
   expect slacks(tab) == "taut, 16.7 mm, taut, 16.7 mm, 7.6 mm, 7.6 mm"
@@ -194,7 +195,7 @@ test "no change to the dog moves a plate that's held down, even for a frame" {
   wait(700ms)
 
   always(
-    () => slacks(tab) == "20.0 mm, 20.0 mm, 20.0 mm, 20.0 mm, 20.0 mm, 20.0 mm",
+    () => slacks(tab) == all_slack,
     () => {
       tab.click("Beads")
       tab.click("Tail, bead 1: round")
@@ -219,7 +220,7 @@ test "forelegs of drums get the same slack, but refuse to bow" {
   tab.click("Left foreleg: swap all")
   tab.click("Right foreleg: swap all")
   wait(700ms)
-  expect slacks(tab) == "16.7 mm, 16.7 mm, taut, taut, 20.6 mm, taut"
+  expect slacks(tab) == bowing
   expect height(tab, chest) > 60.0
 
   tab.click("Original dog")
@@ -256,7 +257,7 @@ test "the tail's taut string stiffens whichever leg it's sent up" {
   tab.click("Stay down")
   tab.press_in(css("#pad"), "right")
   wait(700ms)
-  expect slacks(tab) == "16.7 mm, 16.7 mm, taut, taut, 20.6 mm, taut"
+  expect slacks(tab) == bowing
   expect bare_length(tab, "right_fore") == 0.0 and bare_length(tab, "neck") > 5.0
   expect height(tab, chest) > 60.0
 
@@ -286,9 +287,7 @@ test "a link shows the sender's dog, and Undo gets the friend's own back" {
   tab = open_muted()
   tab.click("Beads")
   tab.click("Tail: swap all")
-  tab.click("Copy link")
-  link = tab.copied() else panic("nothing was copied")
-  expect link.starts_with("http") and link.ends_with("/?dog=212121212121212111114444482641503")
+  expect copied_address(tab) == "/?dog=212121212121212111114444482641503"
 
   tab.click("Cone")
   tab.click("Tail: swap all")
@@ -326,14 +325,14 @@ test "a faint is named while it lasts, and its picture is earned once and for go
   for _ in 0..2 {
     tab.key_down("left")
     wait(1s)
-    expect tab.texts(css(".caption strong")) == ["Sit and howl!"]
+    expect caption(tab) == "Sit and howl!"
     tab.key_up("left")
     wait(500ms)
-    expect tab.count(css(".caption strong")) == 0
+    expect caption(tab) == ""
   }
 
   tab.reload()
-  expect tab.is_visible("Faints 1/12") and tab.texts(css(".album .found")) == ["Sit and howl"]
+  expect tab.is_visible("Faints 1/12") and earned(tab) == ["Sit and howl"]
 }
 
 test "a demonstration borrows a dog, gives it back, and earns nothing" {
@@ -358,8 +357,8 @@ test "a press interrupts a demonstration, and doesn't get the credit for it" {
   tab.focus(css("#pad"))
   tab.key_down("left")
   wait(1200ms)
-  expect slacks(tab) == "taut, taut, 16.7 mm, 16.7 mm, taut, 20.6 mm"
-  expect tab.texts(css(".album .found")) == ["Sit and howl"]
+  expect slacks(tab) == sitting
+  expect earned(tab) == ["Sit and howl"]
 }
 
 test "a change to the dog ends a demonstration, so that it shows at once" {
@@ -380,7 +379,7 @@ test "the briefest taps under the tail are enough for a wag" {
     wait(350ms)
   }
 
-  expect tab.texts(css(".album .found")) == ["Wag"]
+  expect earned(tab) == ["Wag"]
   wait(300ms)
   expect slacks(tab) == all_taut
 }
@@ -441,7 +440,7 @@ test "on a phone, the toy stays in sight for the last of 24 tricks, and beside a
   for target in [css("#base"), css("[role=timer]"), "Stop"] { expect is_in_sight(tab, target) }
   expect not tab.bounding_box(css(".take")).overlaps(tab.bounding_box(css("#base")))
 
-  tab.visit(copied_address(tab, "Trick 3"))
+  tab.visit(copied_address(tab, trick: "Trick 3"))
   expect is_in_sight(tab, css(".offer")) and tab.bounding_box(css(".offer")).y >= 400.0
 }
 
@@ -467,7 +466,7 @@ test "on any phone, either way round, nothing is squeezed, overlapped or cut off
   tab.click("Tricks")
   retitle(tab, "Trick 1", "W".repeat(30))
   tab.store(:local, "faints", "\{\"names\":{json.encode(Faint.all.map(it => Text(it.name)))}}")
-  tab.visit(copied_address(tab, "W".repeat(30)))
+  tab.visit(copied_address(tab, trick: "W".repeat(30)))
   tab.click("Stay down")
   tab.press_in(css("#pad"), "space")
   wait(1s)

@@ -37,13 +37,16 @@ pub const belly = 26
 pub const rump = 27
 pub const nose = 39
 
-pub fn outline(tab: BrowserTab, part: Int) -> Text {
-  tab.attribute(css("#toy [data-part='{part}'] .outline"), "d") else panic("not drawn")
+// A part's path, on the toy or in some other picture of a dog.
+pub fn outline(tab: BrowserTab, part: Int, within: Str = "#toy") -> Text {
+  tab.attribute(css("{within} [data-part='{part}'] .outline"), "d") else panic("not drawn")
 }
 
 pub fn outlines(tab: BrowserTab) -> List<Text> { List.filled_by(25, bead => outline(tab, bead)) }
 
-pub fn middle(tab: BrowserTab, part: Int) -> Vector { paths.middle(outline(tab, part)) }
+pub fn middle(tab: BrowserTab, part: Int, within: Str = "#toy") -> Vector {
+  paths.middle(outline(tab, part, within: within))
+}
 
 // How far above the middle of the lid a part's top is drawn, in millimeters.
 pub fn height(tab: BrowserTab, part: Int) -> F64 {
@@ -76,7 +79,27 @@ pub fn slacks(tab: BrowserTab) -> Text { tab.texts(css(".gauge .amount")).join("
 
 pub const all_taut = "taut, taut, taut, taut, taut, taut"
 pub const bowing = "16.7 mm, 16.7 mm, taut, taut, 20.6 mm, taut"
+pub const sitting = "taut, taut, 16.7 mm, 16.7 mm, taut, 20.6 mm"
 pub const all_slack = "20.0 mm, 20.0 mm, 20.0 mm, 20.0 mm, 20.0 mm, 20.0 mm"
+
+// Where the map shows the press, if there's one: how far forward, and how far to the right.
+pub fn thumb(tab: BrowserTab) -> (Int, Int)? {
+  if tab.count(css(".thumb")) == 0 { return none }
+  place =
+    ["cx", "cy"].map(name => tab.attribute(css(".thumb"), name)?.to_int() else panic("no {name}"))
+  (place[0], place[1])
+}
+
+// The spots round the lid only move when the toy turns.
+pub fn lid_spots(tab: BrowserTab) -> Text {
+  tab.attribute(css(".spots"), "d") else panic("not drawn")
+}
+
+// The caption's lines, as in "Watch: Deep bow" or "Deep bow!".
+pub fn caption(tab: BrowserTab) -> Text { tab.texts(css(".caption p > *")).join(": ") }
+
+// The faints that have been earned, if their drawer is open.
+pub fn earned(tab: BrowserTab) -> List<Text> { tab.texts(css(".album .found")) }
 
 // The furthest that a part gets to the left and to the right of where it is now, in half a second.
 // The gauges have to stay as they are.
@@ -111,12 +134,14 @@ pub fn is_still(tab: BrowserTab) -> Bool {
   outlines(tab) == before
 }
 
-// Stands in for the loudspeaker, so that `Fingertip.knock.calls` has the pokes that were heard.
+// Stands in for the loudspeaker, so that `knocks` can count the pokes that were heard.
 pub data Listener {}
 
 pub Listener is Fingertip {
   fn knock(self) {}
 }
+
+pub fn knocks() -> Int { Fingertip.knock.calls.size }
 
 // The shelf's tiles, from first to last.
 pub fn names(tab: BrowserTab) -> List<Text> { tab.texts(css(".shelf .trick-name")) }
@@ -130,7 +155,7 @@ pub fn open_tricks(address: Str = "/", browser: Str = "tab") -> BrowserTab {
   tab
 }
 
-pub fn hold(tab: BrowserTab, key: Str, time: Duration) {
+pub fn hold_key(tab: BrowserTab, key: Str, time: Duration) {
   tab.key_down(key)
   wait(time)
   tab.key_up(key)
@@ -139,7 +164,7 @@ pub fn hold(tab: BrowserTab, key: Str, time: Duration) {
 pub fn record(tab: BrowserTab, key: Str = "space", time: Duration = 200ms) {
   tab.click("Record")
   expect becomes_true(1s, () => tab.is_visible("Press to begin"))
-  hold(tab, key, time)
+  hold_key(tab, key, time)
   tab.click("Stop")
 }
 
@@ -167,9 +192,11 @@ pub fn stock(tab: BrowserTab, count: Int, is_heard: Bool = true) {
   }
 }
 
-pub fn copied_address(tab: BrowserTab, name: Str) -> Text {
-  tab.click("Copy link to {name}")
+// Copies the link to a trick on the shelf, or else to the dog that's on show. This leaves off the
+// site, which isn't the same in every test browser.
+pub fn copied_address(tab: BrowserTab, trick: Str? = none) -> Text {
+  tab.click(if trick is some(name) { "Copy link to {name}" } else { "Copy link" })
   link = tab.copied() else panic("nothing was copied")
   expect link.starts_with("http") and link.size <= 8000
-  "/#{link.cut('#').1 else panic("no trick")}"
+  "/{link.cut_text("://").1?.cut('/').1 else panic("no site")}"
 }

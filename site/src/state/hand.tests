@@ -1,19 +1,12 @@
 import test_tabs { BrowserTab, css, wait }
-import ../helpers { open_muted }
+import ../helpers { caption, lid_spots, open_muted, thumb }
 
 with test_tabs
 
-// Where the map shows the press: how far forward, and how far to the right.
-fn thumb(tab: BrowserTab) -> Text {
-  if tab.count(css(".thumb")) == 0 { return "off" }
-  ["cx", "cy"].map(name => tab.attribute(css(".thumb"), name) else panic("no {name}")).join(" ")
-}
-
-// The spots round the lid only move when the toy turns.
 fn turns_the_toy(tab: BrowserTab, steps: fn()) -> Bool {
-  before = tab.attribute(css(".spots"), "d")
+  before = lid_spots(tab)
   steps()
-  tab.attribute(css(".spots"), "d") != before
+  lid_spots(tab) != before
 }
 
 test "a finger keeps the plate down after a second one has brushed it" {
@@ -23,7 +16,7 @@ test "a finger keeps the plate down after a second one has brushed it" {
   tab.finger_down(css("#pad svg"), -120.0, 0.0, finger: 2)
   tab.finger_up(finger: 2)
   wait(100ms)
-  expect thumb(tab) == "100 0"
+  expect thumb(tab) == (100, 0)
 }
 
 test "a finger goes on turning the toy after another has left the base" {
@@ -43,14 +36,14 @@ test "a key keeps the plate down while the mouse turns the toy" {
   tab.pointer_down()
   expect turns_the_toy(tab, () => tab.point_at(css("#toy"), 40.0, -50.0))
   wait(100ms)
-  expect thumb(tab) == "100 0"
+  expect thumb(tab) == (100, 0)
 }
 
 // These go down in this order, on top of a key that's held.
-table Finger | target: Str | x: F64 | y: F64 | press: Str? {
-  on_map     | "#pad svg"  | -120.0 | 0.0    | "-100 0"
+table Finger | target: Str | x: F64 | y: F64 | press: (Int, Int)? {
+  on_map     | "#pad svg"  | -120.0 | 0.0    | (-100, 0)
   on_wall    | "#toy"      | -60.0  | -90.0  | none
-  on_base    | "#toy"      | 0.0    | 40.0   | "0 0"
+  on_base    | "#toy"      | 0.0    | 40.0   | (0, 0)
   on_table   | "#toy"      | 75.0   | 50.0   | none
 }
 
@@ -68,7 +61,7 @@ test "whichever fingers lift, the latest that's left on the plate presses it, an
       for it in [first, second] { tab.finger_up(finger: Int(it) + 1) }
 
       left = Finger.all.filter(it => it != first and it != second)
-      expect thumb(tab) == (left.filter_map(it => it.press).last() else "100 0")
+      expect thumb(tab) == (left.filter_map(it => it.press).last() else (100, 0))
       if left.last_where(it => it.press is none) is some(it) {
         expect turns_the_toy(tab, () => {
           tab.finger_move(css(it.target), it.x + 5.0, it.y, finger: Int(it) + 1)
@@ -76,13 +69,13 @@ test "whichever fingers lift, the latest that's left on the plate presses it, an
       }
 
       for it in left { tab.finger_up(finger: Int(it) + 1) }
-      expect thumb(tab) == "100 0"
+      expect thumb(tab) == (100, 0)
     }
   }
 
   tab.key_up("right")
   wait(100ms)
-  expect thumb(tab) == "off"
+  expect thumb(tab) is none
 }
 
 fn open_latched() -> BrowserTab {
@@ -101,7 +94,7 @@ test "the latch keeps the place between two keys, though one repeats before it c
   tab.key_up("right")
   tab.key_repeat("down")
   tab.key_up("down")
-  expect thumb(tab) == "71 71"
+  expect thumb(tab) == (71, 71)
 }
 
 test "the latch keeps the place between two keys that are only tapped" {
@@ -112,7 +105,7 @@ test "the latch keeps the place between two keys that are only tapped" {
   tab.key_up("right")
   wait(20ms)
   tab.key_up("down")
-  expect thumb(tab) == "71 71"
+  expect thumb(tab) == (71, 71)
 }
 
 // A key that's picked goes down if it's up, and up if it's down.
@@ -143,22 +136,22 @@ test "under the latch, the press only moves when another key goes down" (strokes
   }
 }
 
-table place_between(right: Bool, down: Bool, space: Bool) -> Str {
-  true  | true  | true  => "50 50"
-  true  | true  | false => "71 71"
-  true  | false | true  => "75 0"
-  true  | false | false => "100 0"
-  false | true  | true  => "0 75"
-  false | true  | false => "0 100"
-  false | false | _     => "0 0"
+table place_between(right: Bool, down: Bool, space: Bool) -> (Int, Int) {
+  true  | true  | true  => (50, 50)
+  true  | true  | false => (71, 71)
+  true  | false | true  => (75, 0)
+  true  | false | false => (100, 0)
+  false | true  | true  => (0, 75)
+  false | true  | false => (0, 100)
+  false | false | _     => (0, 0)
 }
 
 test "the keys press the plate straight after a click on a faint" {
-  (key, place) = each(("space", "0 0"), ("left", "-100 0"))
+  (key, place) = each(("space", (0, 0)), ("left", (-100, 0)))
   tab = open_muted()
   tab.click("Deep bow")
   tab.key_down(key)
-  expect thumb(tab) == place and tab.count(css(".caption p")) == 0
+  expect thumb(tab) == place and caption(tab) == ""
 }
 
 test "a faint that's picked by keyboard plays, and keeps the focus" {

@@ -1,5 +1,7 @@
 import test_tabs { BrowserTab, css, wait }
-import ../helpers { copied_address, names, open_muted, open_tricks, record, retitle, slacks, stock }
+import ../helpers {
+  copied_address, head, names, open_muted, open_tricks, outline, record, retitle, slacks, stock,
+}
 import ../rules/plate { Press }
 import ../rules/rig { classic }
 import ../tricks/trick { Name }
@@ -8,9 +10,7 @@ with test_tabs
 
 const warning = "That trick's link is damaged, so here's your own dog."
 
-fn tile_picture(tab: BrowserTab) -> Text? {
-  tab.attribute(css(".shelf [data-part='19'] .outline"), "d")
-}
+fn pictured_head(tab: BrowserTab) -> Text { outline(tab, head, within: ".shelf") }
 
 const flop = `<b>Flop & "roll" 🐕</b>`
 
@@ -19,7 +19,7 @@ test "a link offers its trick, and saves nothing until it's kept, and then only 
   tab = open_tricks()
   record(tab, time: 1500ms)
   retitle(tab, "Trick 1", flop)
-  address = copied_address(tab, flop)
+  address = copied_address(tab, trick: flop)
 
   friend = open_tricks(address: address, browser: "friend")
   expect friend.texts(css(".offer p > *")) == [flop, "A trick from a link, 1.5 s"]
@@ -31,7 +31,7 @@ test "a link offers its trick, and saves nothing until it's kept, and then only 
   expect friend.stored_keys(:local) == ["sound"] and friend.stored_keys(:unsent).is_empty()
 
   friend.click("Keep")
-  expect names(friend) == [flop] and tile_picture(friend) == tile_picture(tab)
+  expect names(friend) == [flop] and pictured_head(friend) == pictured_head(tab)
   again = open_tricks(address: address, browser: "friend")
   again.click("Keep")
   expect names(again) == [flop] and again.is_visible("“{flop}” is already on the shelf.")
@@ -53,7 +53,7 @@ test "a trick that's kept before its picture is ready is saved at once, and pict
   tab = open_tricks(address: address_of("Flop", List.filled(90, some(Press.on(:center)))))
   tab.click("Keep")
   expect tab.count(css(".shelf .waiting")) == 1 and tab.stored_keys(:unsent).size == 1
-  standing = tile_picture(tab)
+  standing = pictured_head(tab)
 
   if each(true, false) {
     tab.reload()
@@ -61,12 +61,12 @@ test "a trick that's kept before its picture is ready is saved at once, and pict
   }
 
   wait(100ms)
-  fallen = tile_picture(tab)
+  fallen = pictured_head(tab)
   expect fallen != standing and tab.count(css(".waiting")) == 0
 
   tab.reload()
   tab.click("Tricks")
-  expect tile_picture(tab) == fallen
+  expect pictured_head(tab) == fallen
   tab.click("Delete Flop")
   expect tab.stored_keys(:unsent).is_empty()
 }
@@ -130,6 +130,5 @@ test "a link from an earlier version has the same name, dog, length and presses"
   expect slacks(tab) == "taut, 8.3 mm, taut, 8.3 mm, 3.8 mm, 3.8 mm"
   tab.click("Keep")
   tab.click("Use this dog: Old flop")
-  tab.click("Copy link")
-  expect tab.copied()?.ends_with("/?dog=212121212121212111114444482641503") == true
+  expect copied_address(tab) == "/?dog=212121212121212111114444482641503"
 }

@@ -1,5 +1,5 @@
 import test_tabs { BrowserTab, becomes_true, css, open_tab, role, wait }
-import ../helpers { all_taut, hold, is_standing, lengths, names, open_tricks, record, slacks }
+import ../helpers { hold_key, is_standing, lengths, names, open_tricks }
 
 with test_tabs
 
@@ -11,7 +11,7 @@ test "a take is timed from its first press, and shows beside the toy in any draw
   tab.click("Record")
   wait(1s)
   expect timer(tab) == "0.0 s" and tab.is_visible("Press to begin")
-  hold(tab, "left", 1s)
+  hold_key(tab, "left", 1s)
   tab.click("Faints 1/12")
   expect timer(tab) == "1.0 s" and tab.is_visible("Recording")
   tab.click("Stop")
@@ -65,7 +65,7 @@ test "a take is kept, however it's ended" {
   tab.click("Neck: swap all")
   tab.click("Tricks")
   tab.click("Record")
-  hold(tab, "space", 300ms)
+  hold_key(tab, "space", 300ms)
   ending = each(Ending.all)
   match ending {
     :swap => {
@@ -90,7 +90,7 @@ test "a take is kept, however it's ended" {
 test "Record and Stop work by keyboard alone" {
   tab = open_tricks()
   tab.press_in("Record", each("enter", "space"))
-  hold(tab, "space", 200ms)
+  hold_key(tab, "space", 200ms)
   tab.press("shift+tab")
   expect tab.is_focused("Stop")
   tab.press("enter")

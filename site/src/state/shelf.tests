@@ -1,6 +1,6 @@
 import random
 import test_tabs { BrowserTab, css, open_tab, wait }
-import ../helpers { hold, names, open_tricks, record, retitle, stock }
+import ../helpers { hold_key, names, open_tricks, record, retitle, stock }
 
 with test_tabs
 
@@ -16,7 +16,7 @@ test "takes that two tabs have begun are both kept, though that overfills the sh
   stock(tab, 23)
   for it in [tab, other] {
     it.click("Record")
-    hold(it, "space", 100ms)
+    hold_key(it, "space", 100ms)
   }
 
   for it in [tab, other] { it.click("Stop") }
@@ -40,7 +40,7 @@ test "one change to the dog ends the takes of two tabs at once, and both are kep
   (tab, other) = (open_tricks(), open_tricks())
   for it in [tab, other] {
     it.click("Record")
-    hold(it, "space", 100ms)
+    hold_key(it, "space", 100ms)
   }
 
   third = open_tab("/")
@@ -53,7 +53,7 @@ test "a tab that slept through other takes counts them, and saves over none" {
   set_time_limit(120s)
   tab = open_tricks()
   tab.click("Record")
-  hold(tab, "space", 100ms)
+  hold_key(tab, "space", 100ms)
   stock(tab, 2, is_heard: false)
   tab.click("Stop")
   expect names(tab) == ["Trick 3", "Trick 2", "Trick 1"]

@@ -2,13 +2,13 @@ import test_tabs { BrowserTab, becomes_true, css, wait }
 import ../drawing/camera { Camera, first_turn }
 import ../faints/faint { Faint }
 import ../faints/portraits { portrait }
-import ../helpers { all_taut, hold, is_standing, middle, open_muted, slacks }
+import ../helpers { all_taut, caption, earned, hold_key, is_standing, middle, open_muted, slacks }
 import ../rules/beads { Limb }
 
 with test_tabs
 
 fn is_at_rest(tab: BrowserTab) -> Bool {
-  tab.count(css(".caption p")) == 0 and is_standing(tab) and slacks(tab) == all_taut
+  caption(tab) == "" and is_standing(tab) and slacks(tab) == all_taut
 }
 
 test "a demonstration ends, even if the dog had already settled in that faint" {
@@ -72,11 +72,11 @@ test "a demonstration matches its picture, even if it cuts another short" {
 }
 
 // Holds a key on the map, and returns all the faints that have been earned once the dog is up.
-fn found_after(tab: BrowserTab, key: Str, time: Duration) -> List<Text> {
+fn earned_after(tab: BrowserTab, key: Str, time: Duration) -> List<Text> {
   tab.focus(css("#pad"))
-  hold(tab, key, time)
+  hold_key(tab, key, time)
   wait(1s)
-  tab.texts(css(".album .found"))
+  earned(tab)
 }
 
 test "a tap doesn't earn the faint that's being demonstrated, but holding on does" {
@@ -86,14 +86,14 @@ test "a tap doesn't earn the faint that's being demonstrated, but holding on doe
   for (shown, key) in [(Faint.bow, "right"), (Faint.heap, "space")] {
     pick(tab, shown)
     wait(1800ms)
-    expect found_after(tab, key, 300ms) == []
+    expect earned_after(tab, key, 300ms) == []
     wait(1s)
   }
 
   expect tab.is_visible("Faints 0/12")
   pick(tab, :bow)
   wait(1800ms)
-  expect found_after(tab, "right", 3s) == ["Deep bow"]
+  expect earned_after(tab, "right", 3s) == ["Deep bow"]
 }
 
 test "a press that cuts any demonstration short earns just what it does from a standing dog" {
@@ -103,11 +103,11 @@ test "a press that cuts any demonstration short earns just what it does from a s
   (key, time, fair) = each(("right", 400ms, ""), ("down", 567ms, ""), ("space", 1s, "Total heap"))
   tab = open_muted()
   tab.set_frame_rate(30)
-  expect found_after(tab, key, time).join(", ") == fair
+  expect earned_after(tab, key, time).join(", ") == fair
   for shown in Faint.all {
     tab.store(:local, "faints", none)
     pick(tab, shown)
     wait(800ms)
-    expect tab.is_visible("Faints 0/12") and found_after(tab, key, time).join(", ") == fair
+    expect tab.is_visible("Faints 0/12") and earned_after(tab, key, time).join(", ") == fair
   }
 }

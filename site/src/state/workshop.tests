@@ -1,5 +1,5 @@
 import test_tabs { BrowserTab, open_blank_tab, open_tab }
-import ../helpers { open_muted }
+import ../helpers { copied_address, open_muted }
 
 with test_tabs
 
@@ -85,12 +85,6 @@ test "with no room to save, the dog can still be changed and changed back" {
   expect tab.is_visible("Tail, bead 1: drum") and tab.is_visible("Neck, bead 1: round")
 }
 
-// The pattern of the dog that's on show.
-fn dog_in(tab: BrowserTab) -> Text {
-  tab.click("Copy link")
-  tab.copied()?.cut('=').1 else panic("no link was copied")
-}
-
 type Step =
   | change_here
   | change_elsewhere
@@ -104,7 +98,7 @@ test "whatever is done in this tab or another, Undo leads back to every dog that
   tab = open_muted()
   tab.click("Beads")
   tab.click("Tail: swap all")
-  var made: List<Text> = [dog_in(tab)]
+  var made: List<Text> = [copied_address(tab)]
 
   for i, step in [each(Step.all), each(Step.all)] {
     swap = if i == 0 { "Neck: swap all" } else { "Left foreleg: swap all" }
@@ -116,18 +110,18 @@ test "whatever is done in this tab or another, Undo leads back to every dog that
     match step {
       :change_here | :change_a_link => {
         tab.click(swap)
-        made.push(dog_in(tab))
+        made.push(copied_address(tab))
       }
       :change_elsewhere => {
         other = open_tab("/")
         other.click("Beads")
         other.click(swap)
-        made.push(dog_in(other))
+        made.push(copied_address(other))
         other.close()
       }
       :change_while_asleep => sleep_through(tab, other => {
         other.click(swap)
-        made.push(dog_in(other))
+        made.push(copied_address(other))
       })
       :reset_a_link => tab.click("Original dog")
       :leave_a_link => tab.click("Undo")
@@ -135,10 +129,10 @@ test "whatever is done in this tab or another, Undo leads back to every dog that
   }
 
   tab.reload()
-  var found: List<Text> = [dog_in(tab)]
+  var found: List<Text> = [copied_address(tab)]
   while tab.is_enabled("Undo") {
     tab.click("Undo")
-    found.push(dog_in(tab))
+    found.push(copied_address(tab))
   }
 
   for dog in made { expect found.has(dog) }

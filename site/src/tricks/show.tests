@@ -1,37 +1,29 @@
 import test_tabs { BrowserTab, becomes_true, css, wait }
-import ../drawing/paths
 import ../helpers {
-  all_slack, all_taut, bowing, chest, head, height, hold, is_standing, lengths, names, open_tricks,
-  outlines, record, slacks, tile,
+  all_slack, all_taut, bowing, caption, chest, earned, head, height, hold_key, is_standing, lengths,
+  middle, names, open_tricks, outlines, record, slacks, thumb, tile,
 }
 
 with test_tabs
-
-fn caption(tab: BrowserTab) -> Text { tab.texts(css(".caption p > *")).join(": ") }
-
-// Where a part is in the picture on the only tile, in millimeters above the lid.
-fn pictured_height(tab: BrowserTab, part: Int) -> F64 {
-  outline = tab.attribute(css(".shelf [data-part='{part}'] .outline"), "d") else panic("not drawn")
-  -paths.middle(outline).y
-}
 
 test "a bow, a rest and a heap are kept, pictured and played" {
   set_time_limit(240s)
   tab = open_tricks()
   tab.click("Record")
   wait(3s)
-  hold(tab, "right", 2s)
+  hold_key(tab, "right", 2s)
   wait(1s)
-  hold(tab, "space", 2s)
+  hold_key(tab, "space", 2s)
   tab.click("Stop")
   expect names(tab) == ["Trick 1"] and lengths(tab) == ["5.0 s"]
-  expect pictured_height(tab, chest) < 25.0 and pictured_height(tab, head) < 35.0
+  expect -middle(tab, chest, within: ".shelf").y < 25.0
+  expect -middle(tab, head, within: ".shelf").y < 35.0
 
   wait(1s)
   tab.click(tile("Trick 1"))
   wait(1500ms)
   expect slacks(tab) == bowing and caption(tab) == "Watch: Trick 1"
-  expect tab.attribute(css(".thumb"), "cx") == "100"
+  expect thumb(tab) == (100, 0)
   expect becomes_true(1500ms, () => tab.count(css("#toy .click")) > 0)
   expect becomes_true(1s, () => slacks(tab) == all_taut)
   wait(2s)
@@ -40,7 +32,7 @@ test "a bow, a rest and a heap are kept, pictured and played" {
   expect slacks(tab) == all_taut and is_standing(tab) and caption(tab) == ""
 
   tab.click(css("[role=tab]", showing: "Faints"))
-  expect tab.texts(css(".album .found")).has("Deep bow")
+  expect earned(tab).has("Deep bow")
 }
 
 test "a trick has its own force and latch, whatever the viewer's are" {
@@ -133,7 +125,7 @@ test "a trick earns no faints, whatever cuts it short" {
   cut = each(Cut.all)
   match cut {
     :nothing => {}
-    :tap => hold(tab, "space", 300ms)
+    :tap => hold_key(tab, "space", 300ms)
     :swap => {
       tab.click("Beads")
       tab.click("Tail: swap all")
@@ -154,7 +146,7 @@ test "playing a trick ends a take, and the toy can be turned meanwhile" {
   set_time_limit(240s)
   tab = open_with_a_heap()
   tab.click("Record")
-  hold(tab, "right", 200ms)
+  hold_key(tab, "right", 200ms)
   tab.click(tile("Trick 1"))
   expect names(tab) == ["Trick 2", "Trick 1"] and not tab.is_visible("Stop")
   tab.click("Turn the toy")

@@ -1,18 +1,14 @@
 // A trick has to play back just as it was performed. These compare what the page draws.
 import math { tau }
 import test_tabs { BrowserTab, browser_only, css, wait }
-import ../helpers { copied_address, lengths, names, open_tricks, tile }
+import ../helpers {
+  copied_address, head, lengths, names, open_tricks, outline, tail_tip, thumb, tile,
+}
 
 with test_tabs
 
 // The head and the tip of the tail hang from every other part, and are drawn to 0.01 mm.
-fn pose(tab: BrowserTab) -> Text {
-  [19, 24]
-    .map(
-      part => tab.attribute(css("#toy [data-part='{part}'] .outline"), "d") else panic("not drawn")
-    )
-    .join("")
-}
+fn pose(tab: BrowserTab) -> Text { outline(tab, head) + outline(tab, tail_tip) }
 
 // Adds each new pose that's drawn in this time. At 120 frames a second, that's every step's.
 fn film(tab: BrowserTab, edit poses: List<Text>, time: Duration) {
@@ -27,7 +23,7 @@ fn film(tab: BrowserTab, edit poses: List<Text>, time: Duration) {
 fn follow_along(tab: BrowserTab, performed: [Text], frame: Duration) -> Int {
   var at = 0, has_begun = false
   while tab.count(css(".caption small")) > 0 {
-    has_begun = has_begun or tab.count(css(".thumb")) > 0
+    has_begun = has_begun or thumb(tab) is not none
     if has_begun {
       at += performed[at..].find(pose(tab)) else panic("no such pose after {at}")
     }
@@ -60,7 +56,7 @@ fn perform_and_send(most: Duration, move: fn(BrowserTab, Int), let_go: fn(Browse
 
   last = performed.size - 1
   film(tab, edit performed, 800ms)
-  address = copied_address(tab, "Trick 1")
+  address = copied_address(tab, trick: "Trick 1")
   tab.close()
 
   friend = open_tricks(address: address, browser: "friend")

@@ -1,15 +1,14 @@
 import test_tabs { BrowserTab, becomes_true, css, open_tab, wait }
 import ../helpers {
-  Listener, all_slack, all_taut, bowing, furthest_move, hold, is_standing, is_still, lengths,
-  middle, nose, open_muted, open_tricks, outlines, record, slacks, sway, tile,
+  Listener, all_slack, all_taut, bowing, copied_address, furthest_move, hold_key, is_standing,
+  is_still, knocks, lengths, middle, nose, open_muted, open_tricks, outlines, record, slacks, sway,
+  thumb, tile,
 }
 import ../physics/anatomy { build }
 import ../rules/beads { limb_of }
 import ../state/sound { Fingertip }
 
 with test_tabs, Fingertip = Listener {}
-
-fn knocks() -> Int { Fingertip.knock.calls.size }
 
 test "P swings the head to the right while an arrow is held, however the toy is turned" {
   set_time_limit(120s)
@@ -49,16 +48,11 @@ test "P knocks once for each push, and only while the sound is on" {
   expect knocks() == 2
 }
 
-fn copied_link(tab: BrowserTab) -> Text {
-  tab.click("Copy link")
-  tab.copied() else panic("nothing was copied")
-}
-
 test "a heap that's poked 30 times gets up, and is the same dog" {
   set_time_limit(120s)
   tab = open_muted()
   tab.set_frame_rate(30)
-  (link, stored) = (copied_link(tab), tab.stored(:local, "kennel"))
+  (link, stored) = (copied_address(tab), tab.stored(:local, "kennel"))
   tab.focus(css("#pad"))
   tab.key_down("space")
   wait(2s)
@@ -77,7 +71,7 @@ test "a heap that's poked 30 times gets up, and is the same dog" {
 
   tab.key_up("space")
   expect becomes_true(2s, () => is_standing(tab) and slacks(tab) == all_taut)
-  expect copied_link(tab) == link and tab.is_disabled("Undo")
+  expect copied_address(tab) == link and tab.is_disabled("Undo")
   expect tab.stored(:local, "kennel") == stored
 }
 
@@ -90,7 +84,7 @@ test "a poke leaves the latched press where it was, between two keys" {
   tab.key_up("right")
   tab.press("p")
   wait(200ms)
-  expect tab.attribute(css(".thumb"), "cx") == "71"
+  expect thumb(tab) == (71, 71)
 }
 
 test "a poke doesn't begin a take or end one, and is only heard outside it" {
@@ -103,7 +97,7 @@ test "a poke doesn't begin a take or end one, and is only heard outside it" {
   wait(200ms)
   expect tab.is_visible("Press to begin") and knocks() == 1
   expect tab.is_visible("Poke the dog while it's down.")
-  hold(tab, "right", 200ms)
+  hold_key(tab, "right", 200ms)
   tab.press("p")
   wait(200ms)
   expect tab.is_visible("Recording") and knocks() == 1

@@ -1,15 +1,13 @@
 import test_tabs { BrowserTab, becomes_true, css, open_tab, wait }
 import ../drawing/paths
 import ../helpers {
-  Listener, all_slack, all_taut, belly, bowing, furthest_move, head, is_standing, is_still, middle,
-  nose, outline, outlines, rump, slacks, sway,
+  Listener, all_slack, all_taut, belly, bowing, caption, earned, furthest_move, head, is_standing,
+  is_still, knocks, lid_spots, middle, nose, outline, outlines, rump, slacks, sway, thumb,
 }
 import ../physics/geometry { Vector, vector }
 import ../state/sound { Fingertip }
 
 with test_tabs, Fingertip = Listener {}
-
-fn knocks() -> Int { Fingertip.knock.calls.size }
 
 fn open_page() -> BrowserTab {
   tab = open_tab("/")
@@ -39,9 +37,6 @@ fn click_on(tab: BrowserTab, part: Int, right: F64 = 0.0, down: F64 = 0.0) {
   put_down_on(tab, part, right: right, down: down)
   tab.pointer_up()
 }
-
-// The spots round the lid only move when the toy turns.
-fn spots(tab: BrowserTab) -> Text? { tab.attribute(css(".spots"), "d") }
 
 fn mm_per_pixel(tab: BrowserTab) -> F64 { 112.0 / tab.bounding_box(css("#base")).width }
 
@@ -88,23 +83,23 @@ fn drag(tab: BrowserTab, x: F64, y: F64, through: [(F64, F64)]) {
 test "a drag from the rump turns the toy as far as one on the wall, and pokes nothing" {
   set_time_limit(240s)
   tab = open_in_a_still_bow()
-  (pose, unturned, from) = (outlines(tab), spots(tab), middle(tab, rump))
+  (pose, unturned, from) = (outlines(tab), lid_spots(tab), middle(tab, rump))
   drag(tab, from.x, from.y, [(4.0, 0.0), (30.0, 0.0), (60.0, 0.0)])
-  turned = spots(tab)
+  turned = lid_spots(tab)
   expect turned != unturned and is_still(tab) and knocks() == 0
 
   drag(tab, from.x, -115.0, [(-60.0, 0.0)])
-  expect outlines(tab) == pose and spots(tab) == unturned
+  expect outlines(tab) == pose and lid_spots(tab) == unturned
   drag(tab, from.x, -115.0, [(4.0, 0.0), (30.0, 0.0), (60.0, 0.0)])
-  expect spots(tab) == turned
+  expect lid_spots(tab) == turned
 }
 
 test "a pointer pokes unless it has ever been more than 6 pixels from where it went down" {
   set_time_limit(120s)
   tab = open_page()
-  (unturned, from) = (spots(tab), middle(tab, rump))
+  (unturned, from) = (lid_spots(tab), middle(tab, rump))
   drag(tab, from.x, from.y, [(5.9, 0.0), (-4.0, 4.0), (0.0, -5.9), (3.0, 0.0)])
-  expect knocks() == 1 and spots(tab) == unturned and tab.count(css(".sprung")) == 0
+  expect knocks() == 1 and lid_spots(tab) == unturned and tab.count(css(".sprung")) == 0
 
   drag(tab, from.x, from.y, [(0.0, 7.0)])
   drag(tab, from.x, from.y, [(5.0, -5.0)])
@@ -144,21 +139,21 @@ test "the base's side takes a click where the dog hangs in front of it" {
   tab = open_in_a_still_bow()
   tab.click("Turn the toy")
   expect middle(tab, nose).x.abs() < 50.0 and 0.0 < middle(tab, nose).y < 55.0
-  before = tab.attribute(css(".thumb"), "cx")
+  expect thumb(tab) == (100, 0)
   click_on(tab, nose)
-  expect knocks() == 0 and tab.attribute(css(".thumb"), "cx") != before
+  expect knocks() == 0 and thumb(tab) is some((forward, _)) and forward != 100
 }
 
 test "a heap that's drawn in front of the lid is poked or dragged, and the press stays put" {
   set_time_limit(240s)
   tab = open_held_still("space", all_slack)
-  (unturned, from) = (spots(tab), middle(tab, rump))
+  (unturned, from) = (lid_spots(tab), middle(tab, rump))
   click_on(tab, rump, down: 3.0)
   expect knocks() == 1 and furthest_move(tab) >= 1.0 and slacks(tab) == all_slack
 
   drag(tab, from.x, from.y + 3.0, [(30.0, 0.0), (60.0, 0.0)])
   wait(300ms)
-  expect spots(tab) != unturned and slacks(tab) == all_slack and knocks() == 1
+  expect lid_spots(tab) != unturned and slacks(tab) == all_slack and knocks() == 1
 }
 
 test "a press on the bare lid carries on when the dog falls under the pointer" {
@@ -171,7 +166,7 @@ test "a press on the bare lid carries on when the dog falls under the pointer" {
 
   at = middle(tab, rump)
   tab.point_at(css("#toy"), at.x, at.y + 3.0)
-  expect tab.attribute(css(".thumb"), "cx") is not none | some("0")
+  expect thumb(tab) is some((forward, _)) and forward != 0
   tab.pointer_up()
   expect becomes_true(1s, () => slacks(tab) == all_taut) and knocks() == 0
 }
@@ -222,7 +217,7 @@ test "a click anywhere on the base pokes a dog that shows in front of the lid, o
   }
 
   var seen = List<Sight>()
-  held = tab.attribute(css(".thumb"), "cy")
+  (_, held) = thumb(tab) else panic("the key isn't pressing")
   for at in points {
     is_on_base = at.x.abs() < 55.0 and (at.y > 0.0 or (at.x / 56.0).hypot(at.y / 14.94) < 1.0)
     if not is_on_base or at.x.abs() < 1.0 { continue }
@@ -230,7 +225,7 @@ test "a click anywhere on the base pokes a dog that shows in front of the lid, o
     before = knocks()
     tab.point_at(css("#toy"), at.x, at.y)
     tab.pointer_down()
-    expect (tab.attribute(css(".thumb"), "cy") == held) == (sight == :dog_on_lid)
+    expect thumb(tab) is some((_, rightward)) and (rightward == held) == (sight == :dog_on_lid)
     tab.pointer_up()
     expect knocks() - before == (if sight == :dog_on_lid { 1 } else { 0 })
     seen.push(sight)
@@ -271,7 +266,7 @@ test "a click on a heap's body stirs it, and doesn't throw it over" {
   expect furthest_move(tab) >= 1.0
   wait(5500ms)
   expect (middle(tab, head) - lay).length() <= 30.0
-  expect tab.texts(css(".caption strong")) == ["Total heap!"]
+  expect caption(tab) == "Total heap!"
   expect tab.texts(css(".gauge .amount")) == List.filled(6, Text(gauge))
 }
 
@@ -282,8 +277,8 @@ test "a faint that a poke brings on is earned" {
   tab.click("Stay down")
   tab.press_in(css("#pad"), "space")
   wait(6s)
-  expect tab.texts(css(".album .found")) == []
+  expect earned(tab) == []
   click_on(tab, rump, right: -2.0)
   wait(1500ms)
-  expect tab.texts(css(".album .found")) == ["Weak knees"]
+  expect earned(tab) == ["Weak knees"]
 }
