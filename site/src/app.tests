@@ -1,10 +1,10 @@
 import json
-import test_tabs { BrowserTab, becomes_true, css, open_tab, wait }
+import test_tabs { BrowserTab, becomes_true, css, wait }
 import ./faints/faint { Faint }
 import ./helpers {
   all_slack, all_taut, bare_length, bowing, caption, chest, copied_address, earned, head, height,
-  is_standing, middle, open_muted, open_phone, open_tricks, outlines, retitle, rump, sitting,
-  slacks, stock, tail_tip, tile,
+  is_standing, latch, middle, open_page, open_phone, open_tricks, outlines, retitle, rump, sitting,
+  slacks, stay_down, stock, tail_tip, tile,
 }
 
 with test_tabs
@@ -18,7 +18,7 @@ fn press_base(tab: BrowserTab, across: F64) {
 }
 
 test "the collie is drawn with a hole in each of its 24 plain beads" {
-  expect open_muted().count(css("#toy .hole")) == 24
+  expect open_page().count(css("#toy .hole")) == 24
 }
 
 // Each limb's parts in their threaded order, starting with its paw or its end of the body.
@@ -41,7 +41,7 @@ fn expect_stacked_in_order(tab: BrowserTab) {
 
 test "the beads are drawn in their threaded order, before a faint and after it" {
   set_time_limit(120s)
-  tab = open_muted()
+  tab = open_page()
   expect_stacked_in_order(tab)
   tab.key_down("space")
   wait(400ms)
@@ -54,7 +54,7 @@ test "the beads are drawn in their threaded order, before a faint and after it" 
 
 test "pressing the base drops the dog, and letting go stands it up" {
   set_time_limit(120s)
-  tab = open_muted()
+  tab = open_page()
   expect is_standing(tab) and tab.count(css("#toy .thread")) == 0
   press_base(tab, 0.5)
   expect height(tab, chest) < 42.0 and height(tab, rump) < 42.0 and height(tab, head) < 50.0
@@ -66,7 +66,7 @@ test "pressing the base drops the dog, and letting go stands it up" {
 
 test "the end that's pressed is the end that drops, whichever way the toy is turned" {
   set_time_limit(120s)
-  tab = open_muted()
+  tab = open_page()
   press_base(tab, 0.9)
   expect height(tab, chest) < 42.0 and height(tab, rump) > 50.0
 
@@ -83,7 +83,7 @@ test "the end that's pressed is the end that drops, whichever way the toy is tur
 }
 
 test "the gauges show the slack that each key gives" {
-  tab = open_muted()
+  tab = open_page()
   expect slacks(tab) == all_taut
   tab.key_down("right")
   wait(700ms)
@@ -102,7 +102,7 @@ test "the gauges show the slack that each key gives" {
 
 test "a light press at the back only drops the tail" {
   set_time_limit(120s)
-  tab = open_muted()
+  tab = open_page()
   tab.type("How hard to press", "15")
   tab.focus(css("#pad"))
   tab.key_down("left")
@@ -116,7 +116,7 @@ test "a light press at the back only drops the tail" {
 }
 
 test "a key that's still down when the focus moves on lets go of the plate" {
-  tab = open_muted()
+  tab = open_page()
   tab.key_down("space")
   wait(300ms)
   expect not is_standing(tab)
@@ -126,10 +126,8 @@ test "a key that's still down when the focus moves on lets go of the plate" {
 }
 
 test "the latch keeps the dog down until it's switched off" {
-  tab = open_muted()
-  tab.click("Stay down")
-  tab.press_in(css("#pad"), "space")
-  wait(700ms)
+  tab = open_page()
+  stay_down(tab, "space", 700ms)
   expect slacks(tab) == all_slack
   tab.click("Stay down")
   wait(700ms)
@@ -138,7 +136,7 @@ test "the latch keeps the dog down until it's switched off" {
 
 test "a second finger takes over the plate, and an interrupted touch lets go" {
   set_time_limit(120s)
-  tab = open_muted()
+  tab = open_page()
   tab.finger_down(css("#pad svg"), 0.0, 0.0)
   tab.finger_down(css("#pad svg"), 50.0, 0.0, finger: 2)
   tab.finger_up()
@@ -155,7 +153,7 @@ test "a second finger takes over the plate, and an interrupted touch lets go" {
 
 test "beads are seen to click home as the tension returns" {
   set_time_limit(120s)
-  tab = open_tab("/")
+  tab = open_page(has_sound: true)
   tab.key_down("space")
   wait(500ms)
   tab.key_up("space")
@@ -166,7 +164,7 @@ test "beads are seen to click home as the tension returns" {
 
 test "the sound stays off after a reload" {
   set_time_limit(120s)
-  tab = open_tab("/")
+  tab = open_page(has_sound: true)
   expect tab.attribute("Sound", "aria-pressed") == "true"
   tab.click("Sound")
   tab.reload()
@@ -174,8 +172,7 @@ test "the sound stays off after a reload" {
 }
 
 test "swapping a bead changes that bead alone, and can be undone" {
-  tab = open_muted()
-  tab.click("Beads")
+  tab = open_page(drawer: "Beads")
   before = outlines(tab)
   tab.click("Diamond")
   tab.click("Right foreleg, bead 2: round")
@@ -188,11 +185,8 @@ test "swapping a bead changes that bead alone, and can be undone" {
 
 test "no change to the dog moves a plate that's held down, even for a frame" {
   set_time_limit(120s)
-  tab = open_muted()
-  tab.set_frame_rate(30)
-  tab.click("Stay down")
-  tab.press_in(css("#pad"), "space")
-  wait(700ms)
+  tab = open_page(frame_rate: 30)
+  stay_down(tab, "space", 700ms)
 
   always(
     () => slacks(tab) == all_slack,
@@ -213,10 +207,9 @@ test "no change to the dog moves a plate that's held down, even for a frame" {
 }
 
 test "forelegs of drums get the same slack, but refuse to bow" {
-  tab = open_muted()
-  tab.click("Beads")
-  tab.click("Stay down")
-  tab.press_in(css("#pad"), "right")
+  tab = open_page(drawer: "Beads")
+  latch(tab)
+  tab.press("right")
   tab.click("Left foreleg: swap all")
   tab.click("Right foreleg: swap all")
   wait(700ms)
@@ -229,8 +222,7 @@ test "forelegs of drums get the same slack, but refuse to bow" {
 }
 
 test "a retied string answers to its new peg, and a rerouted one holds its new leg" {
-  tab = open_muted()
-  tab.click("Strings")
+  tab = open_page(drawer: "Strings")
   tab.click("Neck string")
   tab.click("Tie to the back peg")
   expect tab.texts(css(".strings .muted"))
@@ -238,9 +230,7 @@ test "a retied string answers to its new peg, and a rerouted one holds its new l
   expect tab.count(css("#pad [data-peg='back'] .knot")) == 2
 
   // The neck's string is now taut under a press at the front, and it runs up a foreleg.
-  tab.click("Stay down")
-  tab.press_in(css("#pad"), "right")
-  wait(700ms)
+  stay_down(tab, "right", 700ms)
   expect slacks(tab) == "16.7 mm, 16.7 mm, taut, taut, taut, taut"
   expect height(tab, chest) > 60.0
 
@@ -251,12 +241,9 @@ test "a retied string answers to its new peg, and a rerouted one holds its new l
 
 test "the tail's taut string stiffens whichever leg it's sent up" {
   set_time_limit(120s)
-  tab = open_muted()
-  tab.click("Strings")
+  tab = open_page(drawer: "Strings")
   tab.type("Tail string runs up the", "right foreleg")
-  tab.click("Stay down")
-  tab.press_in(css("#pad"), "right")
-  wait(700ms)
+  stay_down(tab, "right", 700ms)
   expect slacks(tab) == bowing
   expect bare_length(tab, "right_fore") == 0.0 and bare_length(tab, "neck") > 5.0
   expect height(tab, chest) > 60.0
@@ -267,11 +254,9 @@ test "the tail's taut string stiffens whichever leg it's sent up" {
 }
 
 test "a dog is kept after a reload, and is the same in another tab" {
-  tab = open_muted()
-  tab.click("Beads")
+  tab = open_page(drawer: "Beads")
   tab.click("Tail: swap all")
-  other = open_tab("/")
-  other.click("Beads")
+  other = open_page(drawer: "Beads")
   other.click("Neck: swap all")
   expect tab.is_visible("Neck, bead 1: drum")
   tab.reload()
@@ -284,8 +269,7 @@ test "a dog is kept after a reload, and is the same in another tab" {
 }
 
 test "a link shows the sender's dog, and Undo gets the friend's own back" {
-  tab = open_muted()
-  tab.click("Beads")
+  tab = open_page(drawer: "Beads")
   tab.click("Tail: swap all")
   expect copied_address(tab) == "/?dog=212121212121212111114444482641503"
 
@@ -306,8 +290,7 @@ test "a link shows the sender's dog, and Undo gets the friend's own back" {
 }
 
 test "just looking at a link, or at a broken one, leaves the saved dog alone" {
-  tab = open_muted()
-  tab.click("Beads")
+  tab = open_page(drawer: "Beads")
   tab.click("Tail: swap all")
   tab.visit("/?dog=212121212121212111111222382641503")
   tab.click("Beads")
@@ -320,7 +303,7 @@ test "just looking at a link, or at a broken one, leaves the saved dog alone" {
 
 test "a faint is named while it lasts, and its picture is earned once and for good" {
   set_time_limit(120s)
-  tab = open_muted()
+  tab = open_page()
   expect tab.is_visible("Faints 0/12") and tab.count(css(".album .silhouette")) == 12
   for _ in 0..2 {
     tab.key_down("left")
@@ -337,8 +320,7 @@ test "a faint is named while it lasts, and its picture is earned once and for go
 
 test "a demonstration borrows a dog, gives it back, and earns nothing" {
   set_time_limit(120s)
-  tab = open_muted()
-  tab.set_frame_rate(30)
+  tab = open_page(frame_rate: 30)
   tab.click("Diva's swoon")
   wait(1s)
   expect tab.is_visible("With a borrowed dog")
@@ -351,7 +333,7 @@ test "a demonstration borrows a dog, gives it back, and earns nothing" {
 
 test "a press interrupts a demonstration, and doesn't get the credit for it" {
   set_time_limit(120s)
-  tab = open_muted()
+  tab = open_page()
   tab.click("Total heap")
   wait(1200ms)
   tab.focus(css("#pad"))
@@ -362,7 +344,7 @@ test "a press interrupts a demonstration, and doesn't get the credit for it" {
 }
 
 test "a change to the dog ends a demonstration, so that it shows at once" {
-  tab = open_muted()
+  tab = open_page()
   tab.click("Keel over")
   wait(200ms)
   tab.click("Beads")
@@ -373,7 +355,7 @@ test "a change to the dog ends a demonstration, so that it shows at once" {
 
 test "the briefest taps under the tail are enough for a wag" {
   set_time_limit(120s)
-  tab = open_muted()
+  tab = open_page()
   for _ in 0..4 {
     tab.press("left")
     wait(350ms)
@@ -386,7 +368,7 @@ test "the briefest taps under the tail are enough for a wag" {
 
 test "every drawer fits a phone, with the toy in sight" {
   set_time_limit(120s)
-  tab = open_muted()
+  tab = open_page()
   tab.resize(360, 700)
   for drawer in ["Beads", "Strings", "Tricks", "Faints 0/12"] {
     tab.click(drawer)
@@ -399,14 +381,13 @@ test "every drawer fits a phone, with the toy in sight" {
 
 test "random fiddling breaks nothing" {
   set_time_limit(240s)
-  tab = open_tab("/")
-  tab.set_frame_rate(10)
+  tab = open_page(has_sound: true, frame_rate: 10)
   tab.run_random_steps(40)
 }
 
 test "trying out a change on the base leaves its drawer where it was" {
   set_time_limit(120s)
-  tab = open_muted()
+  tab = open_page()
   tab.resize(1280, 520)
   tab.click("Strings")
   tab.scroll_by(css("aside"), 0.0, 400.0)
@@ -467,9 +448,7 @@ test "on any phone, either way round, nothing is squeezed, overlapped or cut off
   retitle(tab, "Trick 1", "W".repeat(30))
   tab.store(:local, "faints", "\{\"names\":{json.encode(Faint.all.map(it => Text(it.name)))}}")
   tab.visit(copied_address(tab, trick: "W".repeat(30)))
-  tab.click("Stay down")
-  tab.press_in(css("#pad"), "space")
-  wait(1s)
+  stay_down(tab, "space", 1s)
 
   tab.click(each("Faints 12/12", "Beads", "Strings", "Tricks"))
   tab.scroll_by(css("aside"), 0.0, -2000.0)

@@ -1,4 +1,4 @@
-// Reads the page back, for the page tests.
+// What the page tests share: opening the page, using it, and reading it back.
 import json
 import test_tabs { BrowserTab, becomes_true, css, open_blank_tab, wait }
 import ./drawing/paths
@@ -10,23 +10,55 @@ import ./tricks/kept { Kept }
 import ./tricks/recording { highlight_of }
 import ./tricks/trick { Trick }
 
-// The simulated browser has no sound, and is much quicker than Chromium.
-pub fn open_muted(address: Str = "/", browser: Str = "tab") -> BrowserTab {
+// Sound needs Chromium, which is much slower than the simulated browser, so it's off unless you
+// ask. A lower frame rate is quicker too, and 30 is just enough for the toy to keep time.
+pub fn open_page(
+  address: Str = "/",
+  browser: Str = "tab",
+  has_sound: Bool = false,
+  frame_rate: Int? = none,
+  drawer: Str? = none,
+) -> BrowserTab {
   tab = open_blank_tab(browser: browser)
-  tab.store(:local, "sound", "false")
+  if not has_sound { tab.store(:local, "sound", "false") }
   tab.visit(address)
+  if frame_rate is some(rate) { tab.set_frame_rate(rate) }
+  if drawer is some(name) { tab.click(name) }
   tab
 }
 
+pub fn open_tricks(address: Str = "/", browser: Str = "tab") -> BrowserTab {
+  open_page(address: address, browser: browser, frame_rate: 30, drawer: "Tricks")
+}
+
 // A touch screen has larger words and controls than a small window does.
-pub fn open_phone(width: Int, height: Int, address: Str = "/") -> BrowserTab {
+pub fn open_phone(width: Int, height: Int) -> BrowserTab {
   tab = open_blank_tab()
   tab.add_touch_screen()
   tab.resize(width, height)
   tab.set_frame_rate(10)
   tab.store(:local, "sound", "false")
-  tab.visit(address)
+  tab.visit("/")
   tab
+}
+
+pub fn hold_key(tab: BrowserTab, key: Str, time: Duration) {
+  tab.key_down(key)
+  wait(time)
+  tab.key_up(key)
+}
+
+// Turns on "Stay down", and gives the keys to the map.
+pub fn latch(tab: BrowserTab) {
+  tab.click("Stay down")
+  tab.focus(css("#pad"))
+}
+
+// Latches the plate where this key presses it, and gives the dog some time to fall.
+pub fn stay_down(tab: BrowserTab, key: Str, time: Duration) {
+  latch(tab)
+  tab.press(key)
+  wait(time)
 }
 
 // These are the numbers of some of the drawing's parts.
@@ -146,20 +178,6 @@ pub fn knocks() -> Int { Fingertip.knock.calls.size }
 // The shelf's tiles, from first to last.
 pub fn names(tab: BrowserTab) -> List<Text> { tab.texts(css(".shelf .trick-name")) }
 pub fn lengths(tab: BrowserTab) -> List<Text> { tab.texts(css(".shelf .length")) }
-
-// A page with its tricks showing, on a screen that's just fast enough to keep time.
-pub fn open_tricks(address: Str = "/", browser: Str = "tab") -> BrowserTab {
-  tab = open_muted(address: address, browser: browser)
-  tab.set_frame_rate(30)
-  tab.click("Tricks")
-  tab
-}
-
-pub fn hold_key(tab: BrowserTab, key: Str, time: Duration) {
-  tab.key_down(key)
-  wait(time)
-  tab.key_up(key)
-}
 
 pub fn record(tab: BrowserTab, key: Str = "space", time: Duration = 200ms) {
   tab.click("Record")

@@ -1,5 +1,5 @@
 import test_tabs { BrowserTab, css, wait }
-import ../helpers { caption, lid_spots, open_muted, thumb }
+import ../helpers { caption, latch, lid_spots, open_page, thumb }
 
 with test_tabs
 
@@ -11,7 +11,7 @@ fn turns_the_toy(tab: BrowserTab, steps: fn()) -> Bool {
 
 test "a finger keeps the plate down after a second one has brushed it" {
   set_time_limit(120s)
-  tab = open_muted()
+  tab = open_page()
   tab.finger_down(css("#pad svg"), 120.0, 0.0)
   tab.finger_down(css("#pad svg"), -120.0, 0.0, finger: 2)
   tab.finger_up(finger: 2)
@@ -21,7 +21,7 @@ test "a finger keeps the plate down after a second one has brushed it" {
 
 test "a finger goes on turning the toy after another has left the base" {
   set_time_limit(120s)
-  tab = open_muted()
+  tab = open_page()
   tab.finger_down(css("#toy"), -40.0, -50.0)
   tab.finger_down(css("#toy"), 0.0, 40.0, finger: 2)
   tab.finger_up(finger: 2)
@@ -30,7 +30,7 @@ test "a finger goes on turning the toy after another has left the base" {
 
 test "a key keeps the plate down while the mouse turns the toy" {
   set_time_limit(120s)
-  tab = open_muted()
+  tab = open_page()
   tab.key_down("right")
   tab.point_at(css("#toy"), -40.0, -50.0)
   tab.pointer_down()
@@ -49,8 +49,7 @@ table Finger | target: Str | x: F64 | y: F64 | press: (Int, Int)? {
 
 test "whichever fingers lift, the latest that's left on the plate presses it, and a drag turns it" {
   set_time_limit(240s)
-  tab = open_muted()
-  tab.set_frame_rate(10)
+  tab = open_page(frame_rate: 10)
   tab.key_down("right")
   for first in Finger.all {
     for second in Finger.all.filter(it => it != first) {
@@ -78,16 +77,9 @@ test "whichever fingers lift, the latest that's left on the plate presses it, an
   expect thumb(tab) is none
 }
 
-fn open_latched() -> BrowserTab {
-  tab = open_muted()
-  tab.set_frame_rate(10)
-  tab.click("Stay down")
-  tab.focus(css("#pad"))
-  tab
-}
-
 test "the latch keeps the place between two keys, though one repeats before it comes up" {
-  tab = open_latched()
+  tab = open_page(frame_rate: 10)
+  latch(tab)
   tab.key_down("right")
   tab.key_down("down")
   wait(200ms)
@@ -98,7 +90,8 @@ test "the latch keeps the place between two keys, though one repeats before it c
 }
 
 test "the latch keeps the place between two keys that are only tapped" {
-  tab = open_latched()
+  tab = open_page(frame_rate: 10)
+  latch(tab)
   tab.key_down("right")
   tab.key_down("down")
   wait(80ms)
@@ -114,7 +107,8 @@ type Strokes = List<Stroke> where it.size <= 12
 
 test "under the latch, the press only moves when another key goes down" (strokes: Strokes) {
   set_time_limit(120s)
-  tab = open_latched()
+  tab = open_page(frame_rate: 10)
+  latch(tab)
   var held = List<Stroke>()
   for stroke in [Stroke.right, Stroke.down] + strokes {
     before = thumb(tab)
@@ -148,14 +142,14 @@ table place_between(right: Bool, down: Bool, space: Bool) -> (Int, Int) {
 
 test "the keys press the plate straight after a click on a faint" {
   (key, place) = each(("space", (0, 0)), ("left", (-100, 0)))
-  tab = open_muted()
+  tab = open_page()
   tab.click("Deep bow")
   tab.key_down(key)
   expect thumb(tab) == place and caption(tab) == ""
 }
 
 test "a faint that's picked by keyboard plays, and keeps the focus" {
-  tab = open_muted()
+  tab = open_page()
   tab.press_in("Deep bow", each("space", "enter"))
   expect tab.is_visible("Watch") and tab.is_focused("Deep bow")
 }

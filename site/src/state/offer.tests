@@ -1,6 +1,6 @@
 import test_tabs { BrowserTab, css, wait }
 import ../helpers {
-  copied_address, head, names, open_muted, open_tricks, outline, record, retitle, slacks, stock,
+  copied_address, head, names, open_page, open_tricks, outline, record, retitle, slacks, stock,
 }
 import ../rules/plate { Press }
 import ../rules/rig { classic }
@@ -88,8 +88,7 @@ test "a linked trick never replaces one of the same name, and a full shelf refus
 
 test "a link that's cut short or unreadable gives a warning and your own dog" {
   set_time_limit(120s)
-  tab = open_muted()
-  tab.click("Beads")
+  tab = open_page(drawer: "Beads")
   tab.click("Tail: swap all")
   whole = address_of("Flop", List.filled(50, some(Press.on(:center))))
   tab.visit(
@@ -110,8 +109,7 @@ test "a link that's cut short or unreadable gives a warning and your own dog" {
 }
 
 test "a dog's link still works with something else after its #" {
-  tab = open_muted(address: "/?dog=000000000000000011111222382641503#_=_")
-  tab.click("Beads")
+  tab = open_page(address: "/?dog=000000000000000011111222382641503#_=_", drawer: "Beads")
   expect tab.is_visible("Left foreleg, bead 1: diamond") and not tab.is_visible(warning)
 }
 

@@ -1,5 +1,5 @@
-import test_tabs { BrowserTab, becomes_true, css, open_tab, role, wait }
-import ../helpers { hold_key, is_standing, lengths, names, open_tricks }
+import test_tabs { BrowserTab, becomes_true, css, role, wait }
+import ../helpers { hold_key, is_standing, lengths, names, open_page, open_tricks, stay_down }
 
 with test_tabs
 
@@ -34,9 +34,7 @@ test "a take with no press keeps nothing" {
 test "Record lets go of a latched plate, and a press has to wait for the dog to stand" {
   set_time_limit(120s)
   tab = open_tricks()
-  tab.click("Stay down")
-  tab.press_in(css("#pad"), "space")
-  wait(700ms)
+  stay_down(tab, "space", 700ms)
   tab.click("Record")
   tab.press("right")
   wait(200ms)
@@ -73,7 +71,7 @@ test "a take is kept, however it's ended" {
       tab.click("Tail: swap all")
     }
     :undo => tab.click("Undo")
-    :other_tab => open_tab("/").click("Original dog")
+    :other_tab => open_page().click("Original dog")
     :faint => {
       tab.click("Faints 0/12")
       tab.click("Wag")

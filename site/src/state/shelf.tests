@@ -1,6 +1,6 @@
 import random
-import test_tabs { BrowserTab, css, open_tab, wait }
-import ../helpers { hold_key, names, open_tricks, record, retitle, stock }
+import test_tabs { BrowserTab, css, wait }
+import ../helpers { hold_key, names, open_page, open_tricks, record, retitle, stock }
 
 with test_tabs
 
@@ -43,8 +43,7 @@ test "one change to the dog ends the takes of two tabs at once, and both are kep
     hold_key(it, "space", 100ms)
   }
 
-  third = open_tab("/")
-  third.click("Beads")
+  third = open_page(drawer: "Beads")
   third.click("Tail: swap all")
   expect names(tab) == ["Trick 2", "Trick 1"] and names(other) == names(tab)
 }

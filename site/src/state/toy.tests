@@ -2,7 +2,9 @@ import test_tabs { BrowserTab, becomes_true, css, wait }
 import ../drawing/camera { Camera, first_turn }
 import ../faints/faint { Faint }
 import ../faints/portraits { portrait }
-import ../helpers { all_taut, caption, earned, hold_key, is_standing, middle, open_muted, slacks }
+import ../helpers {
+  all_taut, caption, earned, hold_key, is_standing, middle, open_page, slacks, stay_down,
+}
 import ../rules/beads { Limb }
 
 with test_tabs
@@ -13,11 +15,8 @@ fn is_at_rest(tab: BrowserTab) -> Bool {
 
 test "a demonstration ends, even if the dog had already settled in that faint" {
   set_time_limit(120s)
-  tab = open_muted()
-  tab.set_frame_rate(30)
-  tab.click("Stay down")
-  tab.press_in(css("#pad"), "space")
-  wait(6s)
+  tab = open_page(frame_rate: 30)
+  stay_down(tab, "space", 6s)
   tab.click("Total heap, found")
   expect tab.is_visible("Watch")
   wait(4s)
@@ -29,8 +28,7 @@ fn pick(tab: BrowserTab, shown: Faint) { tab.click(css(".album button", text: sh
 test "however often a faint is picked, the dog is back on its feet soon after the last time" {
   set_time_limit(240s)
   shown = each(Faint.all)
-  tab = open_muted()
-  tab.set_frame_rate(30)
+  tab = open_page(frame_rate: 30)
   for _ in 0..3 {
     pick(tab, shown)
     wait(2s)
@@ -52,8 +50,7 @@ fn looks_like(tab: BrowserTab, shown: Faint) -> Bool {
 
 test "a heap that's picked while the dog is tipsy is still a heap" {
   set_time_limit(120s)
-  tab = open_muted()
-  tab.set_frame_rate(30)
+  tab = open_page(frame_rate: 30)
   pick(tab, :tipsy)
   wait(1s)
   pick(tab, :heap)
@@ -63,8 +60,7 @@ test "a heap that's picked while the dog is tipsy is still a heap" {
 test "a demonstration matches its picture, even if it cuts another short" {
   set_time_limit(240s)
   (earlier, shown) = (each(Faint.tipsy, Faint.heap), each(Faint.all))
-  tab = open_muted()
-  tab.set_frame_rate(30)
+  tab = open_page(frame_rate: 30)
   pick(tab, earlier)
   wait(800ms)
   pick(tab, shown)
@@ -81,8 +77,7 @@ fn earned_after(tab: BrowserTab, key: Str, time: Duration) -> List<Text> {
 
 test "a tap doesn't earn the faint that's being demonstrated, but holding on does" {
   set_time_limit(240s)
-  tab = open_muted()
-  tab.set_frame_rate(30)
+  tab = open_page(frame_rate: 30)
   for (shown, key) in [(Faint.bow, "right"), (Faint.heap, "space")] {
     pick(tab, shown)
     wait(1800ms)
@@ -101,8 +96,7 @@ test "a press that cuts any demonstration short earns just what it does from a s
 
   // The first two are a little too short to earn anything.
   (key, time, fair) = each(("right", 400ms, ""), ("down", 567ms, ""), ("space", 1s, "Total heap"))
-  tab = open_muted()
-  tab.set_frame_rate(30)
+  tab = open_page(frame_rate: 30)
   expect earned_after(tab, key, time).join(", ") == fair
   for shown in Faint.all {
     tab.store(:local, "faints", none)

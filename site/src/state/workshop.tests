@@ -1,5 +1,5 @@
-import test_tabs { BrowserTab, open_blank_tab, open_tab }
-import ../helpers { copied_address, open_muted }
+import test_tabs { BrowserTab, open_blank_tab }
+import ../helpers { copied_address, open_page }
 
 with test_tabs
 
@@ -7,12 +7,10 @@ with test_tabs
 const link = "/?dog=000000000000000011111222382641503"
 
 test "a friend's dog that's been changed in another tab doesn't cost you your own" {
-  tab = open_muted()
-  tab.click("Beads")
+  tab = open_page(drawer: "Beads")
   tab.click("Tail: swap all")
 
-  other = open_tab(link)
-  other.click("Beads")
+  other = open_page(address: link, drawer: "Beads")
   other.click("Neck: swap all")
   other.close()
 
@@ -40,16 +38,14 @@ fn sleep_through(tab: BrowserTab, steps: fn(BrowserTab)) {
 }
 
 test "a tab that slept through a change to the dog doesn't save over it" {
-  tab = open_muted()
-  tab.click("Beads")
+  tab = open_page(drawer: "Beads")
   sleep_through(tab, other => other.click("Neck: swap all"))
   tab.click("Tail: swap all")
   expect tab.is_visible("Tail, bead 1: drum") and tab.is_visible("Neck, bead 1: drum")
 }
 
 test "a tab that slept through a change can't undo it unseen" {
-  tab = open_muted()
-  tab.click("Beads")
+  tab = open_page(drawer: "Beads")
   tab.click("Tail: swap all")
   sleep_through(tab, other => other.click("Neck: swap all"))
   tab.click("Undo")
@@ -74,7 +70,7 @@ test "a dog that the page's first version saved is still there, and Undo goes ba
 }
 
 test "with no room to save, the dog can still be changed and changed back" {
-  tab = open_muted()
+  tab = open_page()
   tab.set_storage_full(true)
   tab.click("Beads")
   tab.click("Tail: swap all")
@@ -95,8 +91,7 @@ type Step =
 
 test "whatever is done in this tab or another, Undo leads back to every dog that was made" {
   set_time_limit(240s)
-  tab = open_muted()
-  tab.click("Beads")
+  tab = open_page(drawer: "Beads")
   tab.click("Tail: swap all")
   var made: List<Text> = [copied_address(tab)]
 
@@ -113,8 +108,7 @@ test "whatever is done in this tab or another, Undo leads back to every dog that
         made.push(copied_address(tab))
       }
       :change_elsewhere => {
-        other = open_tab("/")
-        other.click("Beads")
+        other = open_page(drawer: "Beads")
         other.click(swap)
         made.push(copied_address(other))
         other.close()

@@ -2,7 +2,7 @@
 import math { tau }
 import test_tabs { BrowserTab, browser_only, css, wait }
 import ../helpers {
-  copied_address, head, lengths, names, open_tricks, outline, tail_tip, thumb, tile,
+  copied_address, head, lengths, names, open_tricks, outline, stay_down, tail_tip, thumb, tile,
 }
 
 with test_tabs
@@ -100,9 +100,7 @@ test "15 seconds of keys, with a new force at every step, are the same poses fro
 test "a trick is the same every time, whatever the dog was doing before the take or the playing" {
   set_time_limit(600s)
   tab = open_tricks()
-  tab.click("Stay down")
-  tab.press_in(css("#pad"), "down")
-  wait(600ms)
+  stay_down(tab, "down", 600ms)
   tab.click("Record")
   tab.click("Stay down")
   wait(700ms)

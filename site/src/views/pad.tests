@@ -1,8 +1,8 @@
-import test_tabs { BrowserTab, becomes_true, css, open_tab, wait }
+import test_tabs { BrowserTab, becomes_true, css, wait }
 import ../helpers {
   Listener, all_slack, all_taut, bowing, copied_address, furthest_move, hold_key, is_standing,
-  is_still, knocks, lengths, middle, nose, open_muted, open_tricks, outlines, record, slacks, sway,
-  thumb, tile,
+  is_still, knocks, latch, lengths, middle, nose, open_page, open_tricks, outlines, record, slacks,
+  sway, thumb, tile,
 }
 import ../physics/anatomy { build }
 import ../rules/beads { limb_of }
@@ -12,8 +12,7 @@ with test_tabs, Fingertip = Listener {}
 
 test "P swings the head to the right while an arrow is held, however the toy is turned" {
   set_time_limit(120s)
-  tab = open_muted()
-  tab.set_frame_rate(30)
+  tab = open_page(frame_rate: 30)
   for _ in 0..each(0, 4) { tab.click("Turn the toy") }
   tab.focus(css("#pad"))
   tab.key_down("right")
@@ -29,8 +28,7 @@ test "P swings the head to the right while an arrow is held, however the toy is 
 
 test "P knocks once for each push, and only while the sound is on" {
   set_time_limit(120s)
-  tab = open_tab("/")
-  tab.set_frame_rate(10)
+  tab = open_page(has_sound: true, frame_rate: 10)
   tab.key_down("p")
   for _ in 0..20 {
     wait(100ms)
@@ -50,8 +48,7 @@ test "P knocks once for each push, and only while the sound is on" {
 
 test "a heap that's poked 30 times gets up, and is the same dog" {
   set_time_limit(120s)
-  tab = open_muted()
-  tab.set_frame_rate(30)
+  tab = open_page(frame_rate: 30)
   (link, stored) = (copied_address(tab), tab.stored(:local, "kennel"))
   tab.focus(css("#pad"))
   tab.key_down("space")
@@ -76,9 +73,8 @@ test "a heap that's poked 30 times gets up, and is the same dog" {
 }
 
 test "a poke leaves the latched press where it was, between two keys" {
-  tab = open_muted()
-  tab.click("Stay down")
-  tab.focus(css("#pad"))
+  tab = open_page()
+  latch(tab)
   tab.key_down("right")
   tab.key_down("down")
   tab.key_up("right")
@@ -89,9 +85,7 @@ test "a poke leaves the latched press where it was, between two keys" {
 
 test "a poke doesn't begin a take or end one, and is only heard outside it" {
   set_time_limit(120s)
-  tab = open_tab("/")
-  tab.set_frame_rate(30)
-  tab.click("Tricks")
+  tab = open_page(has_sound: true, frame_rate: 30, drawer: "Tricks")
   tab.click("Record")
   tab.press("p")
   wait(200ms)
@@ -143,8 +137,7 @@ test "under a steady press that leaves a leg all but taut, the dog comes to rest
     ("50", 60.0, -60.0, "11.0 mm, 5.5 mm, 5.5 mm, 0.1 mm, 9.4 mm, 1.6 mm"),
   )
 
-  tab = open_muted()
-  tab.set_frame_rate(30)
+  tab = open_page(frame_rate: 30)
   tab.type("How hard to press", force)
   tab.click("Stay down")
   tab.point_at(css("#pad svg"), forward, rightward)

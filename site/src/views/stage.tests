@@ -1,30 +1,20 @@
-import test_tabs { BrowserTab, becomes_true, css, open_tab, wait }
+import test_tabs { BrowserTab, becomes_true, css, wait }
 import ../drawing/paths
 import ../helpers {
   Listener, all_slack, all_taut, belly, bowing, caption, earned, furthest_move, head, is_standing,
-  is_still, knocks, lid_spots, middle, nose, outline, outlines, rump, slacks, sway, thumb,
+  is_still, knocks, lid_spots, middle, nose, open_page, outline, outlines, rump, slacks, stay_down,
+  sway, thumb,
 }
 import ../physics/geometry { Vector, vector }
 import ../state/sound { Fingertip }
 
 with test_tabs, Fingertip = Listener {}
 
-fn open_page() -> BrowserTab {
-  tab = open_tab("/")
-  tab.set_frame_rate(30)
-  tab
-}
-
-fn open_held_still(key: Str, gauges: Str) -> BrowserTab {
-  tab = open_page()
-  tab.click("Stay down")
-  tab.press_in(css("#pad"), key)
-  wait(6s)
+// Latches the plate, and waits until the dog is held still.
+fn settle(tab: BrowserTab, key: Str, gauges: Str) {
+  stay_down(tab, key, 6s)
   expect slacks(tab) == gauges and is_still(tab)
-  tab
 }
-
-fn open_in_a_still_bow() -> BrowserTab { open_held_still("right", bowing) }
 
 // Puts the mouse down some millimeters to the right of a part's middle, and some below it.
 fn put_down_on(tab: BrowserTab, part: Int, right: F64 = 0.0, down: F64 = 0.0) {
@@ -42,7 +32,8 @@ fn mm_per_pixel(tab: BrowserTab) -> F64 { 112.0 / tab.bounding_box(css("#base"))
 
 test "a click on the left half of a hanging head swings it to the right, and then it settles" {
   set_time_limit(240s)
-  tab = open_in_a_still_bow()
+  tab = open_page(has_sound: true, frame_rate: 30)
+  settle(tab, "right", bowing)
   put_down_on(tab, head, right: -3.0, down: -5.0)
   expect is_still(tab) and knocks() == 0
   tab.pointer_up()
@@ -59,7 +50,8 @@ test "a click on the left half of a hanging head swings it to the right, and the
 
 test "with the toy turned round, a click on the head's right half swings it to the left" {
   set_time_limit(240s)
-  tab = open_in_a_still_bow()
+  tab = open_page(has_sound: true, frame_rate: 30)
+  settle(tab, "right", bowing)
   for _ in 0..4 { tab.click("Turn the toy") }
   before = middle(tab, nose).x
   expect before < -56.0
@@ -82,7 +74,8 @@ fn drag(tab: BrowserTab, x: F64, y: F64, through: [(F64, F64)]) {
 
 test "a drag from the rump turns the toy as far as one on the wall, and pokes nothing" {
   set_time_limit(240s)
-  tab = open_in_a_still_bow()
+  tab = open_page(has_sound: true, frame_rate: 30)
+  settle(tab, "right", bowing)
   (pose, unturned, from) = (outlines(tab), lid_spots(tab), middle(tab, rump))
   drag(tab, from.x, from.y, [(4.0, 0.0), (30.0, 0.0), (60.0, 0.0)])
   turned = lid_spots(tab)
@@ -96,7 +89,7 @@ test "a drag from the rump turns the toy as far as one on the wall, and pokes no
 
 test "a pointer pokes unless it has ever been more than 6 pixels from where it went down" {
   set_time_limit(120s)
-  tab = open_page()
+  tab = open_page(has_sound: true, frame_rate: 30)
   (unturned, from) = (lid_spots(tab), middle(tab, rump))
   drag(tab, from.x, from.y, [(5.9, 0.0), (-4.0, 4.0), (0.0, -5.9), (3.0, 0.0)])
   expect knocks() == 1 and lid_spots(tab) == unturned and tab.count(css(".sprung")) == 0
@@ -109,7 +102,7 @@ test "a pointer pokes unless it has ever been more than 6 pixels from where it w
 
 test "the wall, the right button and an interrupted touch poke nothing" {
   set_time_limit(120s)
-  tab = open_page()
+  tab = open_page(has_sound: true, frame_rate: 30)
   click_on(tab, rump, right: -40.0)
   at = middle(tab, rump)
   tab.point_at(css("#toy"), at.x, at.y)
@@ -124,7 +117,7 @@ test "the wall, the right button and an interrupted touch poke nothing" {
 
 test "the nose can be hit at any size of window, but not the wall just beside it" {
   set_time_limit(120s)
-  tab = open_page()
+  tab = open_page(has_sound: true, frame_rate: 30)
   for i, (width, height) in [(1600, 500), (700, 690), (390, 800)] {
     tab.resize(width, height)
     click_on(tab, nose, right: 4.5)
@@ -136,7 +129,8 @@ test "the nose can be hit at any size of window, but not the wall just beside it
 
 test "the base's side takes a click where the dog hangs in front of it" {
   set_time_limit(240s)
-  tab = open_in_a_still_bow()
+  tab = open_page(has_sound: true, frame_rate: 30)
+  settle(tab, "right", bowing)
   tab.click("Turn the toy")
   expect middle(tab, nose).x.abs() < 50.0 and 0.0 < middle(tab, nose).y < 55.0
   expect thumb(tab) == (100, 0)
@@ -146,7 +140,8 @@ test "the base's side takes a click where the dog hangs in front of it" {
 
 test "a heap that's drawn in front of the lid is poked or dragged, and the press stays put" {
   set_time_limit(240s)
-  tab = open_held_still("space", all_slack)
+  tab = open_page(has_sound: true, frame_rate: 30)
+  settle(tab, "space", all_slack)
   (unturned, from) = (lid_spots(tab), middle(tab, rump))
   click_on(tab, rump, down: 3.0)
   expect knocks() == 1 and furthest_move(tab) >= 1.0 and slacks(tab) == all_slack
@@ -158,7 +153,7 @@ test "a heap that's drawn in front of the lid is poked or dragged, and the press
 
 test "a press on the bare lid carries on when the dog falls under the pointer" {
   set_time_limit(240s)
-  tab = open_page()
+  tab = open_page(has_sound: true, frame_rate: 30)
   tab.point_at(css("#toy"), 0.0, 8.0)
   tab.pointer_down()
   wait(3s)
@@ -196,7 +191,7 @@ test "a click anywhere on the base pokes a dog that shows in front of the lid, o
     ("right", 5, Sight.dog_behind_lid),
   )
 
-  tab = open_page()
+  tab = open_page(has_sound: true, frame_rate: 30)
   for _ in 0..turns { tab.click("Turn the toy") }
   tab.focus(css("#pad"))
   tab.key_down(key)
@@ -236,7 +231,7 @@ test "a click anywhere on the base pokes a dog that shows in front of the lid, o
 
 test "on a phone, one finger holds the base or the map while another stirs the heap" {
   set_time_limit(240s)
-  tab = open_page()
+  tab = open_page(has_sound: true, frame_rate: 30)
   tab.resize(390, 800)
   (held, y) = each(("#toy", 28.0), ("#pad svg", 0.0))
   tab.finger_down(css(held), 0.0, y)
@@ -254,11 +249,9 @@ test "on a phone, one finger holds the base or the map while another stirs the h
 test "a click on a heap's body stirs it, and doesn't throw it over" {
   set_time_limit(240s)
   (force, gauge, turns, part) = each(("100", "20.0 mm", 6, belly), ("65", "13.0 mm", 0, rump))
-  tab = open_page()
+  tab = open_page(has_sound: true, frame_rate: 30)
   tab.type("How hard to press", force)
-  tab.click("Stay down")
-  tab.press_in(css("#pad"), "space")
-  wait(7s)
+  stay_down(tab, "space", 7s)
   for _ in 0..turns { tab.click("Turn the toy") }
 
   lay = middle(tab, head)
@@ -272,11 +265,9 @@ test "a click on a heap's body stirs it, and doesn't throw it over" {
 
 test "a faint that a poke brings on is earned" {
   set_time_limit(240s)
-  tab = open_page()
+  tab = open_page(has_sound: true, frame_rate: 30)
   tab.type("How hard to press", "50")
-  tab.click("Stay down")
-  tab.press_in(css("#pad"), "space")
-  wait(6s)
+  stay_down(tab, "space", 6s)
   expect earned(tab) == []
   click_on(tab, rump, right: -2.0)
   wait(1500ms)
