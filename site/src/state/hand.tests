@@ -1,5 +1,9 @@
+// Pressing the plate and turning the toy: the mouse, fingers, keys and the latch.
 import test_tabs { BrowserTab, css, wait }
-import ../helpers { caption, latch, lid_spots, open_page, thumb }
+import ../helpers {
+  all_slack, all_taut, caption, chest, head, height, is_standing, latch, lid_spots, open_page, rump,
+  sitting, slacks, stay_down, thumb,
+}
 
 with test_tabs
 
@@ -7,6 +11,71 @@ fn turns_the_toy(tab: BrowserTab, steps: fn()) -> Bool {
   before = lid_spots(tab)
   steps()
   lid_spots(tab) != before
+}
+
+// `across` goes from 0 at the base's left edge to 1 at its right.
+fn press_base(tab: BrowserTab, across: F64) {
+  box = tab.bounding_box(css("#base"))
+  tab.point_at(css("#base"), box.width * across, box.height / 2.0)
+  tab.pointer_down()
+  wait(800ms)
+}
+
+test "pressing the base drops the dog, and letting go stands it up" {
+  set_time_limit(120s)
+  tab = open_page()
+  expect is_standing(tab) and tab.count(css("#toy .thread")) == 0
+  press_base(tab, 0.5)
+  expect height(tab, chest) < 42.0 and height(tab, rump) < 42.0 and height(tab, head) < 50.0
+  expect tab.count(css("#toy .thread")) > 15
+  tab.pointer_up()
+  wait(800ms)
+  expect is_standing(tab) and tab.count(css("#toy .thread")) == 0
+}
+
+test "the end that's pressed is the end that drops, whichever way the toy is turned" {
+  set_time_limit(120s)
+  tab = open_page()
+  press_base(tab, 0.9)
+  expect height(tab, chest) < 42.0 and height(tab, rump) > 50.0
+
+  // The nose is turned a little toward us, so the base's right edge is a little to the dog's left.
+  expect slacks(tab) == "19.4 mm, 12.7 mm, 2.5 mm, taut, 19.7 mm, taut"
+  tab.pointer_up()
+
+  tab.point_at(css("#toy"), -40.0, -50.0)
+  tab.pointer_down()
+  tab.point_at(css("#toy"), 42.0, -50.0)
+  tab.pointer_up()
+  press_base(tab, 0.9)
+  expect height(tab, chest) > 50.0 and height(tab, rump) < 42.0
+}
+
+test "a key that's still down when the focus moves on lets go of the plate" {
+  tab = open_page()
+  tab.key_down("space")
+  wait(300ms)
+  expect not is_standing(tab)
+  tab.press("tab")
+  wait(700ms)
+  expect is_standing(tab) and slacks(tab) == all_taut
+}
+
+test "a second finger takes over the plate, and an interrupted touch lets go" {
+  set_time_limit(120s)
+  tab = open_page()
+  tab.finger_down(css("#pad svg"), 0.0, 0.0)
+  tab.finger_down(css("#pad svg"), 50.0, 0.0, finger: 2)
+  tab.finger_up()
+  tab.finger_move(css("#pad svg"), -120.0, 0.0, finger: 2)
+  wait(700ms)
+  expect slacks(tab) == sitting
+  tab.finger_move(css("#pad svg"), 0.0, 120.0, finger: 2)
+  wait(700ms)
+  expect slacks(tab) == "taut, 16.7 mm, taut, 16.7 mm, 7.6 mm, 7.6 mm"
+  tab.cancel_touch()
+  wait(700ms)
+  expect slacks(tab) == all_taut
 }
 
 test "a finger keeps the plate down after a second one has brushed it" {
@@ -75,6 +144,15 @@ test "whichever fingers lift, the latest that's left on the plate presses it, an
   tab.key_up("right")
   wait(100ms)
   expect thumb(tab) is none
+}
+
+test "the latch keeps the dog down until it's switched off" {
+  tab = open_page()
+  stay_down(tab, "space", 700ms)
+  expect slacks(tab) == all_slack
+  tab.click("Stay down")
+  wait(700ms)
+  expect is_standing(tab)
 }
 
 test "the latch keeps the place between two keys, though one repeats before it comes up" {

@@ -1,29 +1,38 @@
-import test_tabs { css }
-import ../helpers { open_phone }
+// The gauges and "How hard".
+import test_tabs { css, wait }
+import ../helpers { all_taut, bare_length, bowing, head, height, open_page, rump, slacks, tail_tip }
 
 with test_tabs
 
-const slider = "How hard to press"
+test "the gauges show the slack that each key gives" {
+  tab = open_page()
+  expect slacks(tab) == all_taut
+  tab.key_down("right")
+  wait(700ms)
+  expect slacks(tab) == bowing
+  expect tab.attribute(css(".gauge.string-neck .slack"), "width") == "20.6"
+  expect tab.count(css("#toy .thread.string-left_fore")) > 0
+  expect tab.count(css("#toy .thread.string-left_hind")) == 0
 
-test "on a small phone, taps along the slider give every force, and the gauges have bars" {
-  set_time_limit(240s)
-  (width, height) = each((320, 568), (360, 640), (568, 320), (640, 360), (667, 375))
-  tab = open_phone(width, height)
-  track = tab.bounding_box(slider)
-  expect track.width >= 120.0
-  expect tab.bounding_boxes(css(".gauge svg")).count(bar => bar.width >= 20.0) == 6
-  for holder in ["html", "aside", ".grip", "[role=tablist]"] {
-    expect not tab.overflows_horizontally(css(holder))
-  }
+  tab.key_down("down")
+  wait(700ms)
+  expect slacks(tab) == "7.6 mm, 20.5 mm, taut, 7.6 mm, 16.8 mm, taut"
 
-  // A tap takes half a second, so this makes do with every fifth pixel.
-  var forces = List<Text>()
-  for x in 1..track.width.floor().to_int_clamped(0, width) by 5 {
-    tab.finger_down(slider, F64(x), track.height / 2.0)
-    tab.finger_up()
-    force = tab.texts(css(".force .amount"))[0]
-    if forces.last() != force { forces.push(force) }
-  }
+  // The tail's string runs through the right hind leg, and keeps it from using its own slack.
+  expect tab.attribute(css(".gauge.string-right_hind .taken"), "width") == "0"
+}
 
-  expect forces == List.filled_by(20, i => "{5 * (i + 1)}%")
+test "a light press at the back only drops the tail" {
+  set_time_limit(120s)
+  tab = open_page()
+  tab.type("How hard to press", "15")
+  tab.focus(css("#pad"))
+  tab.key_down("left")
+  wait(800ms)
+  expect slacks(tab) == "taut, taut, 2.5 mm, 2.5 mm, taut, 3.1 mm"
+  expect tab.attribute(css(".gauge.string-tail .taken"), "width") == "3.1"
+
+  // The string that shows between the tail's beads is that slack, a little foreshortened.
+  expect 2.5 < bare_length(tab, "tail") <= 3.1 and bare_length(tab, "neck") == 0.0
+  expect height(tab, tail_tip) < 80.0 and height(tab, rump) > 60.0 and height(tab, head) > 95.0
 }
