@@ -1,9 +1,10 @@
+// A faint's demonstration, and what cuts it short. tricks/show.tests has the same for tricks.
 import test_tabs { BrowserTab, becomes_true, css, wait }
 import ../drawing/camera { Camera, first_turn }
 import ../faints/faint { Faint }
 import ../faints/portraits { portrait }
 import ../helpers {
-  all_taut, caption, earned, hold_key, is_standing, middle, open_page, slacks, stay_down,
+  all_taut, caption, earned, hold_key, is_standing, middle, open_page, sitting, slacks, stay_down,
 }
 import ../rules/beads { Limb }
 
@@ -11,6 +12,19 @@ with test_tabs
 
 fn is_at_rest(tab: BrowserTab) -> Bool {
   caption(tab) == "" and is_standing(tab) and slacks(tab) == all_taut
+}
+
+test "a demonstration borrows a dog, gives it back, and earns nothing" {
+  set_time_limit(120s)
+  tab = open_page(frame_rate: 30)
+  tab.click("Diva's swoon")
+  wait(1s)
+  expect tab.is_visible("With a borrowed dog")
+  expect slacks(tab) == "taut, taut, 16.7 mm, 16.7 mm, 20.6 mm, 20.6 mm"
+  wait(2500ms)
+  expect is_standing(tab) and not tab.is_visible("With a borrowed dog")
+  expect tab.is_visible("Faints 0/12") and tab.is_disabled("Original dog")
+  expect tab.count(css("#pad [data-peg='front'] .string-neck")) == 1
 }
 
 test "a demonstration ends, even if the dog had already settled in that faint" {
@@ -65,6 +79,28 @@ test "a demonstration matches its picture, even if it cuts another short" {
   wait(800ms)
   pick(tab, shown)
   expect becomes_true(2500ms, () => looks_like(tab, shown))
+}
+
+test "a change to the dog ends a demonstration, so that it shows at once" {
+  tab = open_page()
+  tab.click("Keel over")
+  wait(200ms)
+  tab.click("Beads")
+  expect tab.is_visible("With a borrowed dog")
+  tab.click("Tail: swap all")
+  expect is_standing(tab) and not tab.is_visible("With a borrowed dog")
+}
+
+test "a press interrupts a demonstration, and doesn't get the credit for it" {
+  set_time_limit(120s)
+  tab = open_page()
+  tab.click("Total heap")
+  wait(1200ms)
+  tab.focus(css("#pad"))
+  tab.key_down("left")
+  wait(1200ms)
+  expect slacks(tab) == sitting
+  expect earned(tab) == ["Sit and howl"]
 }
 
 // Holds a key on the map, and returns all the faints that have been earned once the dog is up.
