@@ -5,7 +5,6 @@ import ./drawing/paths
 import ./physics/geometry { Vector }
 import ./rules/plate { Press }
 import ./rules/rig { classic }
-import ./state/sound { Fingertip }
 import ./tricks/kept { Kept }
 import ./tricks/recording { highlight_of }
 import ./tricks/trick { Trick }
@@ -133,21 +132,6 @@ pub fn caption(tab: BrowserTab) -> Text { tab.texts(css(".caption p > *")).join(
 // The faints that have been earned, if their drawer is open.
 pub fn earned(tab: BrowserTab) -> List<Text> { tab.texts(css(".album .found")) }
 
-// The furthest that a part gets to the left and to the right of where it is now, in half a second.
-// The gauges have to stay as they are.
-pub fn sway(tab: BrowserTab, part: Int) -> (F64, F64) {
-  (start, gauges) = (middle(tab, part).x, slacks(tab))
-  var left = 0.0, right = 0.0
-  for _ in 0..15 {
-    wait(33ms)
-    expect slacks(tab) == gauges
-    left = max(left, start - middle(tab, part).x)
-    right = max(right, middle(tab, part).x - start)
-  }
-
-  (left, right)
-}
-
 // The furthest that any part gets from where it is now in half a second.
 pub fn furthest_move(tab: BrowserTab) -> F64 {
   start = List.filled_by(tab.count(css("#toy [data-part]")), part => middle(tab, part))
@@ -165,15 +149,6 @@ pub fn is_still(tab: BrowserTab) -> Bool {
   wait(200ms)
   outlines(tab) == before
 }
-
-// Stands in for the loudspeaker, so that `knocks` can count the pokes that were heard.
-pub data Listener {}
-
-pub Listener is Fingertip {
-  fn knock(self) {}
-}
-
-pub fn knocks() -> Int { Fingertip.knock.calls.size }
 
 // The shelf's tiles, from first to last.
 pub fn names(tab: BrowserTab) -> List<Text> { tab.texts(css(".shelf .trick-name")) }

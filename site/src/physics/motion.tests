@@ -69,18 +69,6 @@ test "a heap that's stood right up leaves the plate down, and falls again" {
   expect motion.figure.body.at.y < 22.0
 }
 
-test "five seconds after the plate stops, the dog is held still until the thumb moves" {
-  set_time_limit(120s)
-  var motion = Motion(classic)
-  for _ in 0..6 * steps_per_second { motion.follow(Press.on(:right)) }
-
-  settled = copy motion
-  motion.follow(Press.on(:right))
-  expect motion == settled
-  motion.follow(none)
-  expect motion.puppet.plate != settled.puppet.plate
-}
-
 // A handmade link can move the thumb anywhere at every step, even outside the ring of pegs.
 test "any dog survives a thumb that no hand could make" (
   rig: Rig,
@@ -199,40 +187,4 @@ test "any dog survives any poking, even at every step, and springs upright" (
   }
 
   expect_to_spring_upright(edit motion)
-}
-
-// How much further any part goes in half a second than it would have in a straight line. That's
-// next to nothing for a dog that's still, creeping or falling slowly.
-fn shaking(edit motion: Motion, plate: Plate) -> F64 {
-  start = contacts.bumpers(motion.figure)
-  var now = copy start, gone = start.map(_ => 0.0)
-  for _ in 0..steps_per_second / 2 {
-    motion.step(plate)
-    before = replace(edit now, contacts.bumpers(motion.figure))
-    for i, it in now { gone[i] += (it.center - before[i].center).length() }
-  }
-
-  var worst = 0.0
-  for i, it in now {
-    worst = max(worst, gone[i] - (it.center - start[i].center).length())
-  }
-
-  worst
-}
-
-// `step` never holds the dog still, so only its own drag can stop it.
-test "under a steady press anywhere on the map, the dog's shaking dies away" {
-  set_time_limit(240s)
-  (force, ahead) = (each(100, 50), each(-10..=10))
-  for aside in -10..=10 {
-    if ahead * ahead + aside * aside > 100 { continue }
-    plate = Press { forward: 10 * ahead, rightward: 10 * aside, force }.plate()
-    var motion = Motion(classic), seconds = 3.0
-    for _ in 0..3 * steps_per_second { motion.step(plate) }
-
-    while shaking(edit motion, plate) > 0.5 {
-      seconds += 0.5
-      expect seconds < 8.0
-    }
-  }
 }

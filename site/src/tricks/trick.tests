@@ -36,7 +36,7 @@ fn follow_along(tab: BrowserTab, performed: [Text], frame: Duration) -> Int {
 
 // Records at 120 frames a second, calling `move` before each, until the take ends or `most` is up.
 // Then it plays the link at 20 frames a second, in a fresh browser.
-fn perform_and_send(most: Duration, move: fn(BrowserTab, Int), let_go: fn(BrowserTab)) {
+pub fn perform_and_send(most: Duration, move: fn(BrowserTab, Int), let_go: fn(BrowserTab)) {
   tab = open_tricks()
   tab.set_frame_rate(120)
   tab.click("Record")
@@ -129,14 +129,4 @@ test "a trick is the same every time, whatever the dog was doing before the take
     tab.reload()
     tab.click("Tricks")
   }
-}
-
-fn bow_and_poke(tab: BrowserTab, move: Int) {
-  if move == 0 { tab.key_down("right") }
-  if move % 20 == 10 { tab.press("p") }
-}
-
-test "a take that's poked at is the same poses from a link" {
-  set_time_limit(240s)
-  perform_and_send(1500ms, bow_and_poke, tab => tab.key_up("right"))
 }

@@ -1,14 +1,42 @@
+// Pokes on the page, by a pointer or by P, and telling them from drags and presses.
 import test_tabs { BrowserTab, becomes_true, css, wait }
 import ../drawing/paths
 import ../helpers {
-  Listener, all_slack, all_taut, belly, bowing, caption, earned, furthest_move, head, is_standing,
-  is_still, knocks, lid_spots, middle, nose, open_page, outline, outlines, rump, slacks, stay_down,
-  sway, thumb,
+  all_slack, all_taut, belly, bowing, caption, copied_address, earned, furthest_move, head,
+  hold_key, is_standing, is_still, latch, lengths, lid_spots, middle, nose, open_page, open_tricks,
+  outline, outlines, record, rump, slacks, stay_down, thumb, tile,
 }
+import ../physics/anatomy { build }
 import ../physics/geometry { Vector, vector }
+import ../rules/beads { limb_of }
 import ../state/sound { Fingertip }
+import ../tricks/trick { perform_and_send }
 
 with test_tabs, Fingertip = Listener {}
+
+// Stands in for the loudspeaker, so that `knocks` can count the pokes that were heard.
+data Listener {}
+
+Listener is Fingertip {
+  fn knock(self) {}
+}
+
+fn knocks() -> Int { Fingertip.knock.calls.size }
+
+// The furthest that a part gets to the left and to the right of where it is now, in half a second.
+// The gauges have to stay as they are.
+fn sway(tab: BrowserTab, part: Int) -> (F64, F64) {
+  (start, gauges) = (middle(tab, part).x, slacks(tab))
+  var left = 0.0, right = 0.0
+  for _ in 0..15 {
+    wait(33ms)
+    expect slacks(tab) == gauges
+    left = max(left, start - middle(tab, part).x)
+    right = max(right, middle(tab, part).x - start)
+  }
+
+  (left, right)
+}
 
 // Latches the plate, and waits until the dog is held still.
 fn settle(tab: BrowserTab, key: Str, gauges: Str) {
@@ -272,4 +300,130 @@ test "a faint that a poke brings on is earned" {
   click_on(tab, rump, right: -2.0)
   wait(1500ms)
   expect earned(tab) == ["Weak knees"]
+}
+
+test "P swings the head to the right while an arrow is held, however the toy is turned" {
+  set_time_limit(120s)
+  tab = open_page(frame_rate: 30)
+  for _ in 0..each(0, 4) { tab.click("Turn the toy") }
+  tab.focus(css("#pad"))
+  tab.key_down("right")
+  wait(6s)
+  expect slacks(tab) == bowing and is_still(tab)
+  before = middle(tab, nose).x
+  tab.press("p")
+  wait(66ms)
+  expect middle(tab, nose).x > before + 3.0
+  _ = sway(tab, nose)
+  expect slacks(tab) == bowing and knocks() == 0
+}
+
+test "P knocks once for each push, and only while the sound is on" {
+  set_time_limit(120s)
+  tab = open_page(has_sound: true, frame_rate: 10)
+  tab.key_down("p")
+  for _ in 0..20 {
+    wait(100ms)
+    tab.key_repeat("p")
+  }
+
+  tab.key_up("p")
+  expect knocks() == 1 and slacks(tab) == all_taut
+  tab.press("shift+p")
+  expect knocks() == 2
+  for other in ["ctrl+p", "alt+p", "meta+p", "o"] { tab.press(other) }
+  tab.press_in("Turn the toy", "p")
+  tab.click("Sound")
+  tab.press_in(css("#pad"), "p")
+  expect knocks() == 2
+}
+
+test "a heap that's poked 30 times gets up, and is the same dog" {
+  set_time_limit(120s)
+  tab = open_page(frame_rate: 30)
+  (link, stored) = (copied_address(tab), tab.stored(:local, "kennel"))
+  tab.focus(css("#pad"))
+  tab.key_down("space")
+  wait(2s)
+  for _ in 0..30 {
+    tab.press("p")
+    wait(100ms)
+    expect slacks(tab) == all_slack
+
+    // A gap is 3.5 mm at most, and the skull is drawn 1.5 mm off the middle of its bead.
+    for bead in 0..25 {
+      if bead == limb_of(bead).first { continue }
+      touching = (build(bead).length + build(bead - 1).length) / 2.0
+      expect (middle(tab, bead) - middle(tab, bead - 1)).length() < touching + 5.0
+    }
+  }
+
+  tab.key_up("space")
+  expect becomes_true(2s, () => is_standing(tab) and slacks(tab) == all_taut)
+  expect copied_address(tab) == link and tab.is_disabled("Undo")
+  expect tab.stored(:local, "kennel") == stored
+}
+
+test "a poke leaves the latched press where it was, between two keys" {
+  tab = open_page()
+  latch(tab)
+  tab.key_down("right")
+  tab.key_down("down")
+  tab.key_up("right")
+  tab.press("p")
+  wait(200ms)
+  expect thumb(tab) == (71, 71)
+}
+
+test "a poke doesn't begin a take or end one, and is only heard outside it" {
+  set_time_limit(120s)
+  tab = open_page(has_sound: true, frame_rate: 30, drawer: "Tricks")
+  tab.click("Record")
+  tab.press("p")
+  wait(200ms)
+  expect tab.is_visible("Press to begin") and knocks() == 1
+  expect tab.is_visible("Poke the dog while it's down.")
+  hold_key(tab, "right", 200ms)
+  tab.press("p")
+  wait(200ms)
+  expect tab.is_visible("Recording") and knocks() == 1
+  expect tab.is_visible("No poking during a trick.")
+  tab.click("Stop")
+  tab.press("p")
+  expect lengths(tab) == ["0.4 s"] and knocks() == 2
+}
+
+// The pose a second into something that's played, with or without a poke on the way.
+fn pose_in(tab: BrowserTab, shown: Str, is_poked: Bool) -> List<Text> {
+  tab.click(shown)
+  wait(900ms)
+  if is_poked { tab.press("p") }
+  wait(100ms)
+  expect tab.is_visible("Watch") and slacks(tab) == bowing
+  pose = outlines(tab)
+  wait(3s)
+  pose
+}
+
+test "a trick takes no notice of a poke, but a faint's demonstration does, and both go on" {
+  set_time_limit(120s)
+  tab = open_tricks()
+  record(tab, key: "right", time: 1200ms)
+  wait(2s)
+  expect pose_in(tab, tile("Trick 1"), true) == pose_in(tab, tile("Trick 1"), false)
+
+  tab.click(css("[role=tab]", showing: "Faints"))
+  bow = css(".album button", text: "Deep bow")
+  unpoked = pose_in(tab, bow, false)
+  expect pose_in(tab, bow, false) == unpoked and pose_in(tab, bow, true) != unpoked
+}
+
+fn bow_and_poke(tab: BrowserTab, move: Int) {
+  if move == 0 { tab.key_down("right") }
+  if move % 20 == 10 { tab.press("p") }
+}
+
+test "a take that's poked at is the same poses from a link" {
+  set_time_limit(240s)
+  perform_and_send(1500ms, bow_and_poke, tab => tab.key_up("right"))
 }
