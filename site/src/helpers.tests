@@ -2,6 +2,7 @@
 import json
 import test_tabs { BrowserTab, becomes_true, css, open_blank_tab, wait }
 import ./drawing/paths
+import ./faints/faint { Faint }
 import ./physics/geometry { Vector }
 import ./rules/plate { Press }
 import ./rules/rig { classic }
@@ -167,6 +168,11 @@ pub fn retitle(tab: BrowserTab, from: Str, to: Str) {
   tab.click("Rename {from}")
   tab.type("Name", to)
   tab.press("enter")
+}
+
+// Saves these faints as the ones that have been earned, as another tab would.
+pub fn stock_album(tab: BrowserTab, faints: [Faint]) {
+  tab.store(:local, "faints", "\{\"names\":{json.encode(faints.map(it => Text(it.name)))}}")
 }
 
 // Saves tricks 1 to `count`, as another tab would. Each is a step longer than the last.

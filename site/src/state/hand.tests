@@ -51,6 +51,37 @@ test "the end that's pressed is the end that drops, whichever way the toy is tur
   expect height(tab, chest) > 50.0 and height(tab, rump) < 42.0
 }
 
+test "opposite arrows press the center between them, and an arrow with Ctrl presses nothing" {
+  set_time_limit(120s)
+  tab = open_page(frame_rate: 30)
+  tab.key_down("up")
+  wait(1s)
+  expect slacks(tab) == "16.7 mm, taut, 16.7 mm, taut, 7.6 mm, 7.6 mm"
+  tab.key_down("down")
+  wait(1s)
+  expect slacks(tab) == all_slack
+  for key in ["up", "down"] { tab.key_up(key) }
+  wait(1s)
+  always(
+    () => slacks(tab) == all_taut,
+    () => {
+      tab.press("ctrl+right")
+      wait(500ms)
+    },
+  )
+}
+
+test "the right button presses neither the base nor the map" {
+  set_time_limit(120s)
+  tab = open_page(frame_rate: 30)
+  latch(tab)
+  for target in ["#base", "#pad"] {
+    tab.right_click(css(target))
+    wait(500ms)
+    expect slacks(tab) == all_taut
+  }
+}
+
 test "a key that's still down when the focus moves on lets go of the plate" {
   tab = open_page()
   tab.key_down("space")

@@ -1,6 +1,7 @@
 import test_tabs { BrowserTab, css, wait }
 import ../helpers {
-  copied_address, head, names, open_page, open_tricks, outline, record, retitle, slacks, stock,
+  all_taut, bowing, caption, copied_address, head, names, open_page, open_tricks, outline, record,
+  retitle, slacks, stock,
 }
 import ../rules/plate { Press }
 import ../rules/rig { classic }
@@ -42,6 +43,25 @@ test "a link offers its trick, and saves nothing until it's kept, and then only 
   again.click("Keep")
   again.click("Close the link")
   expect names(again) == [flop, "Mine"] and not again.is_visible("Play") and again.address() == "/"
+}
+
+test "a trick plays on to its end after its link is closed" {
+  set_time_limit(240s)
+  tab = open_page(frame_rate: 30, drawer: "Beads")
+  tab.click("Left foreleg: swap all")
+  tab.click("Right foreleg: swap all")
+  tab.click("Tricks")
+  record(tab, key: "right", time: 2s)
+
+  friend = open_tricks(address: copied_address(tab, trick: "Trick 1"), browser: "friend")
+  friend.click("Play")
+  wait(1s)
+  friend.click("Close the link")
+  wait(100ms)
+  expect caption(friend) == "With a borrowed dog: Trick 1" and slacks(friend) == bowing
+  wait(3s)
+  expect caption(friend) == "" and slacks(friend) == all_taut
+  expect friend.address() == "/" and names(friend).is_empty()
 }
 
 fn address_of(name: Name, thumbs: List<Press?>) -> Text {

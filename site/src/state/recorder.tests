@@ -1,5 +1,7 @@
 import test_tabs { BrowserTab, becomes_true, css, role, wait }
-import ../helpers { hold_key, is_standing, lengths, names, open_page, open_tricks, stay_down }
+import ../helpers {
+  caption, hold_key, is_standing, lengths, names, open_page, open_tricks, stay_down,
+}
 
 with test_tabs
 
@@ -41,6 +43,24 @@ test "Record lets go of a latched plate, and a press has to wait for the dog to 
   expect tab.is_visible("Getting up…") and timer(tab) == "0.0 s"
   expect becomes_true(1s, () => tab.is_visible("Recording"))
   expect is_standing(tab)
+}
+
+test "Record ends a demonstration, and a change of dog before the first press keeps nothing" {
+  set_time_limit(120s)
+  tab = open_page(frame_rate: 30)
+  tab.click("Keel over")
+  wait(1500ms)
+  tab.click("Tricks")
+  expect caption(tab) == "With a borrowed dog: Keel over"
+  tab.click("Record")
+  expect caption(tab) == "" and tab.is_visible("Getting up…")
+  wait(2s)
+  expect tab.is_visible("Press to begin") and timer(tab) == "0.0 s"
+  tab.click("Beads")
+  tab.click("Tail: swap all")
+  expect timer(tab) == ""
+  tab.click("Tricks")
+  expect names(tab).is_empty() and tab.is_visible("Faints 0/12")
 }
 
 test "a take ends by itself after 15 seconds, though the dog has long been still" {

@@ -1,6 +1,6 @@
 // Earning faints on the page. faints/spotter.tests has the poses that count as each.
 import test_tabs { css, wait }
-import ../helpers { all_taut, caption, earned, open_page, slacks }
+import ../helpers { all_taut, caption, earned, hold_key, open_page, slacks, stock_album }
 
 with test_tabs
 
@@ -32,4 +32,16 @@ test "the briefest taps under the tail are enough for a wag" {
   expect earned(tab) == ["Wag"]
   wait(300ms)
   expect slacks(tab) == all_taut
+}
+
+test "the album's hint says when the last faint has been earned" {
+  set_time_limit(120s)
+  tab = open_page(frame_rate: 30)
+  stock_album(tab, Faint.all.filter(it => it != :heap))
+  expect tab.texts(css(".hint"))[0].starts_with("Pick a faint to watch it")
+  hold_key(tab, "space", 2s)
+  expect tab.is_visible("Faints 12/12")
+  expect tab.texts(css(".hint")) == [
+    "That's the whole repertoire. Good dog! There are plenty more faints that have no name yet.",
+  ]
 }

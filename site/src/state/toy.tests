@@ -4,7 +4,8 @@ import ../drawing/camera { Camera, first_turn }
 import ../faints/faint { Faint }
 import ../faints/portraits { portrait }
 import ../helpers {
-  all_taut, caption, earned, hold_key, is_standing, middle, open_page, sitting, slacks, stay_down,
+  all_taut, bowing, caption, earned, hold_key, is_standing, middle, open_page, sitting, slacks,
+  stay_down,
 }
 import ../rules/beads { Limb }
 
@@ -101,6 +102,21 @@ test "a press interrupts a demonstration, and doesn't get the credit for it" {
   wait(1200ms)
   expect slacks(tab) == sitting
   expect earned(tab) == ["Sit and howl"]
+}
+
+test "a press that interrupts a borrowed dog finds your own standing by the next frame" {
+  set_time_limit(120s)
+  tab = open_page(frame_rate: 30)
+  pick(tab, :mule)
+  wait(1500ms)
+  expect caption(tab) == "With a borrowed dog: Stubborn" and slacks(tab) == bowing
+  tab.key_down("left")
+  wait(34ms)
+  gauges = tab.texts(css(".gauge .amount"))
+  expect caption(tab) == "" and is_standing(tab)
+  expect [gauges[0], gauges[1], gauges[4]] == ["taut", "taut", "taut"]
+  wait(2s)
+  expect caption(tab) == "Sit and howl!" and earned(tab) == ["Sit and howl"]
 }
 
 // Holds a key on the map, and returns all the faints that have been earned once the dog is up.

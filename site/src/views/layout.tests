@@ -1,9 +1,8 @@
 // Whether the page fits phones and other small windows.
-import json
 import test_tabs { BrowserTab, css, wait }
 import ../faints/faint { Faint }
 import ../helpers {
-  copied_address, open_page, open_phone, open_tricks, retitle, stay_down, stock, tile,
+  copied_address, open_page, open_phone, open_tricks, retitle, stay_down, stock, stock_album, tile,
 }
 
 with test_tabs
@@ -29,7 +28,7 @@ test "on any phone, either way round, nothing is squeezed, overlapped or cut off
   stock(tab, 3)
   tab.click("Tricks")
   retitle(tab, "Trick 1", "W".repeat(30))
-  tab.store(:local, "faints", "\{\"names\":{json.encode(Faint.all.map(it => Text(it.name)))}}")
+  stock_album(tab, Faint.all)
   tab.visit(copied_address(tab, trick: "W".repeat(30)))
   stay_down(tab, "space", 1s)
 

@@ -4,7 +4,7 @@ import ../drawing/paths
 import ../helpers {
   all_slack, all_taut, belly, bowing, caption, copied_address, earned, furthest_move, head,
   hold_key, is_standing, is_still, latch, lengths, lid_spots, middle, nose, open_page, open_tricks,
-  outline, outlines, record, rump, slacks, stay_down, thumb, tile,
+  outline, outlines, record, rump, slacks, stay_down, tail_tip, thumb, tile,
 }
 import ../physics/anatomy { build }
 import ../physics/geometry { Vector, vector }
@@ -289,6 +289,23 @@ test "a click on a heap's body stirs it, and doesn't throw it over" {
   expect (middle(tab, head) - lay).length() <= 30.0
   expect caption(tab) == "Total heap!"
   expect tab.texts(css(".gauge .amount")) == List.filled(6, Text(gauge))
+}
+
+// How far right of the middle of the lid a part is, and how far above it, to 0.1 mm.
+fn place(tab: BrowserTab, part: Int) -> (F64, F64) {
+  at = middle(tab, part)
+  (at.x.round_to(1), -at.y.round_to(1))
+}
+
+test "a heap lies just where it always has, before a poke and after it" {
+  set_time_limit(240s)
+  tab = open_page(frame_rate: 30)
+  stay_down(tab, "space", 7s)
+  expect place(tab, head) == (52.8, 21.0) and place(tab, tail_tip) == (-60.1, -3.2)
+  click_on(tab, rump, down: 3.0)
+  wait(7s)
+  expect place(tab, head) == (52.6, 20.6) and place(tab, tail_tip) == (-60.2, -3.8)
+  expect caption(tab) == "Total heap!"
 }
 
 test "a faint that a poke brings on is earned" {
