@@ -1,6 +1,7 @@
 // Works out the poke that a point in the picture stands for.
 import ../physics/geometry { Vector }
-import ../physics/motion { Motion, Poke }
+import ../physics/motion { Motion }
+import ../physics/pokes { Poke }
 import ../rules/beads { head }
 import ./camera { Camera }
 import ./carving { Part, carve }
@@ -18,11 +19,11 @@ pub fn poke_at(dog: Motion, camera: Camera, x: F64, y: F64) -> Poke? {
       and Sketch(parts[layer.id].turning, camera).covers(x, y)
   })
 
-  // Otherwise the right half of an eye would shove the head one way, and the cheek beside it the
+  // Otherwise the right half of an eye would push the head one way, and the cheek beside it the
   // other.
   part = if parts[front.id].link == :bead(head) { parts[head] } else { parts[front.id] }
   is_left_half = x < camera.project(part.turning.center()).x
-  shove(dog, part, if is_left_half { camera.across } else { -camera.across })
+  poke_part(dog, part, if is_left_half { camera.across } else { -camera.across })
 }
 
 // The base only gives way to the dog on its lid. Its side is pressed whatever hangs in front of it.
@@ -31,9 +32,9 @@ pub fn is_dog_on_lid(dog: Motion, camera: Camera, x: F64, y: F64) -> Bool {
 }
 
 pub fn poke_head_right(dog: Motion, camera: Camera) -> Poke {
-  shove(dog, carve(dog)[head], camera.across)
+  poke_part(dog, carve(dog)[head], camera.across)
 }
 
-fn shove(dog: Motion, part: Part, way: Vector) -> Poke {
+pub fn poke_part(dog: Motion, part: Part, way: Vector) -> Poke {
   Poke(dog.figure, part.link, part.turning.center(), way)
 }

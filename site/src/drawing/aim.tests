@@ -1,7 +1,5 @@
-import math { tau }
-import ../faints/spotter { Spotter }
+// Which part a point in the picture pokes, and which way.
 import ../physics/handling { fallen }
-import ../physics/motion { steps_per_second }
 import ../physics/linkage { Link }
 import ../rules/plate { Press }
 import ../rules/rig { Rig, classic }
@@ -72,38 +70,4 @@ test "the skull's middle divides the whole head, muzzle and ears and all" {
 test "the wall takes no poke, even between the legs" {
   expect poke_at(Motion(classic), Camera(0.0), 0.0, -20.0) is none
   expect poke_at(Motion(classic), Camera(0.0), 0.0, -50.0)?.link == :body
-}
-
-fn follow_and_watch(edit dog: Motion, edit spotter: Spotter, press: Press, steps: Int) {
-  for _ in 0..steps {
-    dog.follow(press)
-    spotter.watch(dog)
-  }
-}
-
-// A part's right half in one view is its left half in the opposite one, so this tries both.
-test "from any of the button's views, a poke on a heap's body stirs it and leaves it a heap" {
-  set_time_limit(600s)
-  press = Press.on(:center, force: each(100, 65))
-  var heap = Motion(classic), watched = Spotter()
-  follow_and_watch(edit heap, edit watched, press, 7 * steps_per_second)
-  lay = carve(heap)
-  for turns in 0..8 {
-    viewpoint = Camera(first_turn + F64(turns) * tau / 8.0)
-    for part in lay.filter(it => it.link == :body) {
-      var dog = copy heap, spotter = copy watched, stir = 0.0
-      dog.poke(shove(dog, part, viewpoint.across))
-      for _ in 0..15 {
-        follow_and_watch(edit dog, edit spotter, press, steps_per_second / 30)
-        for i, it in carve(dog) {
-          moved = viewpoint.project(it.turning.center() - lay[i].turning.center())
-          stir = max(stir, moved.x.hypot(moved.y))
-        }
-      }
-
-      follow_and_watch(edit dog, edit spotter, press, 5 * steps_per_second)
-      expect stir >= 1.0 and spotter.faint() == :heap
-      expect (dog.figure.center(head) - heap.figure.center(head)).length() <= 30.0
-    }
-  }
 }

@@ -11,7 +11,7 @@ import ./lathe { Turning }
 pub type Paint = sable | cream | umber | black | pink
 
 // `prominence` draws a part as if it were that much nearer, for one that's set into another.
-// `link` is what takes the shove when the part is poked.
+// `link` is what is pushed when the part is poked.
 pub data Part { turning: Turning, paint: Paint, prominence: F64 = 0.0, link: Link = :body }
 
 // The same part, carried along by a frame.

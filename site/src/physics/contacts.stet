@@ -15,7 +15,7 @@ const reach = 3.0
 const floor_firmness = 300.0
 const floor_grip = 0.25
 
-// Parts only shove each other softly, so that the strings can always pull a tangle apart.
+// Parts only push each other softly, so that the strings can always pull a tangle apart.
 const part_firmness = 4.0
 
 const muzzle_and_ears = [

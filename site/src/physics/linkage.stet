@@ -16,6 +16,10 @@ const body_first = 3 * Limb.neck.first
 
 pub type Link = body | bead(Bead)
 
+pub fn frame_of(figure: Figure, link: Link) -> Frame {
+  if link is :bead(bead) { figure.beads[bead] } else { figure.body }
+}
+
 pub fn rock_x(bead: Bead) -> Int {
   if bead < Limb.neck.first { 3 * bead } else { 3 * bead + 6 }
 }

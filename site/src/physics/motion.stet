@@ -10,7 +10,8 @@ import ./anatomy { build }
 import ./contacts { add_contacts }
 import ./figure { Figure, are_hips_joined, is_threaded, standing_joins_the_hips }
 import ./geometry { Frame, Vector, axes, forward, up, vector, zero }
-import ./linkage { Link, Linkage, moved_body, moved_joints, unknown_count }
+import ./linkage { Link, Linkage, frame_of, moved_body, moved_joints, unknown_count }
+import ./pokes { Poke, add_pokes, step_pokes }
 import ./solver { Problem }
 import ./tethers { add_tethers }
 
@@ -24,18 +25,6 @@ const speed_kept = 0.99
 // The furthest that a leg may be from the middle of its socket, in millimeters.
 const max_strain = 1.0
 const max_corrections = 6
-
-// A poking finger moves this far, in millimeters.
-const poke_length = 2.0
-
-data Finger { steps: Int, firmness: F64 }
-
-// The finger gives way to a part that's held fast. It leans harder on the body, or a heap would
-// hardly stir, and takes its time, or the heap would carry on and roll over.
-table finger_for(link: Link) -> Finger {
-  :body => Finger { steps: 12, firmness: 200.0 }
-  else  => Finger { steps: 1, firmness: 7.0 }
-}
 
 const no_changes = List.filled(unknown_count, 0.0)
 
@@ -56,17 +45,6 @@ fn weight_of(bead: Int) -> Weight {
   Weight { link: :bead(bead), mass: size.mass, center, spread: size.radius * 0.7 }
 }
 
-// A finger's shove. `at` is in the link's own frame, so it stays on a part that moves.
-pub data Poke { link: Link, at: Vector, way: Vector }
-
-// A shove on whatever point of a link is at `point` just now.
-pub fn Poke.new(figure: Figure, link: Link, point: Vector, way: Vector) -> Poke {
-  Poke { link, at: frame_of(figure, link).inverse().transform_point(point), way }
-}
-
-// A poke that has begun.
-data Shove { poke: Poke, steps_left: Int }
-
 pub type Motion {
   pub readonly puppet: Puppet,
   pub readonly figure: Figure,
@@ -81,9 +59,8 @@ pub type Motion {
   steps_held: Int = steps_per_second,
   // The same, unless the dog has been poked since.
   steps_in_peace: Int = steps_per_second,
-  // The pokes that are still to be given. A step begins one, since several at once would be a blow.
-  pokes: List<Poke> = [],
-  shoves: List<Shove> = [],
+  // The pokes that are under way or waiting, oldest first.
+  pub readonly pokes: List<Poke> = [],
 }
   // The physics can't put a bead anywhere but where the puppet's joints say.
   claim is_threaded(@figure, @puppet)
@@ -126,7 +103,7 @@ pub fn Motion.has_just_sprung(self) -> Bool {
   @puppet.plate == Plate {} and @steps_held < steps_per_second
 }
 
-// Wakes the dog, and leaves the shove for a step to give.
+// Wakes the dog, and leaves the poke for a step to give.
 pub fn Motion.poke(edit self, poke: Poke) {
   // A poke leaves the plate, the threading and the pose alone. Only a step moves the dog, and
   // what's claimed of a step holds whatever pokes it gives.
@@ -163,8 +140,8 @@ pub fn Motion.step(edit self, goal: Plate) {
   @swing_ears()
   urges = weights.map(weight => @urge(weight))
   @earlier = @figure
-  pokes = @next_pokes()
-  @changes = @advance(plate, urges, copy @changes, pokes: pokes)
+  pushing = step_pokes(edit @pokes)
+  @changes = @advance(plate, urges, pushing, copy @changes)
   @mend_hips()
 
   // Now and then the legs lock against each other. A jerk frees them, as it would in the real toy,
@@ -177,21 +154,6 @@ pub fn Motion.step(edit self, goal: Plate) {
 
   if @figure.hip_strain() <= max_strain { return }
   @stand_up()
-}
-
-// Begins a poke if one is waiting, and returns those that shove the dog in this step.
-fn Motion.next_pokes(edit self) -> List<Poke> {
-  claim identical(self, Motion { ..old self, pokes: @pokes, shoves: @shoves })
-
-  @shoves.retain(it => it.steps_left > 0)
-  if not @pokes.is_empty() {
-    poke = @pokes.remove(0)
-    @shoves.push(Shove { poke, steps_left: finger_for(poke.link).steps })
-  }
-
-  for edit shove in @shoves { shove.steps_left -= 1 }
-
-  @shoves.map(it => it.poke)
 }
 
 // Seats every bead and stops the dog dead, without moving the plate.
@@ -218,7 +180,7 @@ fn Motion.mend_hips(edit self) {
 
   for _ in 0..max_corrections {
     if @figure.hip_strain() < max_strain / 4.0 { break }
-    _ = @advance(@puppet.plate, weights.map(_ => Urge { move: zero, spin: zero }), no_changes)
+    _ = @advance(@puppet.plate, weights.map(_ => Urge { move: zero, spin: zero }), [], no_changes)
   }
 }
 
@@ -258,8 +220,8 @@ fn Motion.advance(
   edit self,
   plate: Plate,
   urges: [Urge],
+  pushing: [Poke],
   take guess: List<F64>,
-  pokes: [Poke] = [],
 ) -> List<F64> {
   claim @puppet.plate == plate and @puppet.rig == old @puppet.rig
 
@@ -274,13 +236,7 @@ fn Motion.advance(
     }
   }
 
-  // A finger can't push a part that's already going as fast as it is.
-  for it in pokes {
-    (point, finger) = (frame_of(@figure, it.link).transform_point(it.at), finger_for(it.link))
-    speed = poke_length / F64(finger.steps)
-    problem.at_least(links.travel(it.link, point, it.way), speed, finger.firmness)
-  }
-
+  add_pokes(edit problem, pushing, @figure, links)
   add_tethers(edit problem, @puppet, plate, @figure, links)
   add_contacts(edit problem, @figure, links)
 
@@ -288,10 +244,6 @@ fn Motion.advance(
   @puppet = Puppet(@puppet.rig, plate, moved_joints(@puppet, changes))
   @figure = Figure(@puppet, moved_body(@figure.body, changes))
   changes
-}
-
-fn frame_of(figure: Figure, link: Link) -> Frame {
-  if link is :bead(bead) { figure.beads[bead] } else { figure.body }
 }
 
 // No hand is quite level, and it tips a little further toward the thumb.

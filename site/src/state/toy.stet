@@ -1,7 +1,8 @@
 // The toy on the table, which moves until it has settled.
 import ../faints/spotter { Spotter }
 import ../physics/clatter { Clatter }
-import ../physics/motion { Motion, Poke, steps_per_second }
+import ../physics/motion { Motion, steps_per_second }
+import ../physics/pokes { Poke }
 import ../rules/beads { Bead }
 import ../rules/plate { Plate, Press }
 import ../tricks/show { Show }
@@ -69,13 +70,13 @@ pub fn record() -> Bool {
   true
 }
 
-pub fn poke(shove: Poke) {
+pub fn poke(aimed: Poke) {
   // It saves nothing, so your dog and Undo stay as they are, and it doesn't rethread the toy.
   claim never uses Storage.set
   claim never uses Motion.rethread
 
   if not @can_be_poked { return }
-  @dog.poke(shove)
+  @dog.poke(aimed)
   sound.play_poke()
 }
 

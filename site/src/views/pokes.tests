@@ -1,4 +1,5 @@
 // Pokes on the page, by a pointer or by P, and telling them from drags and presses.
+// physics/pokes.tests has what a poke does to the dog.
 import test_tabs { BrowserTab, becomes_true, css, wait }
 import ../drawing/paths
 import ../helpers {

@@ -4,7 +4,7 @@ import ../drawing/aim
 import ../drawing/camera { Camera }
 import ../drawing/picture
 import ../drawing/works
-import ../physics/motion { Poke }
+import ../physics/pokes { Poke }
 import ../rules/plate { Press }
 import ../state/hand
 import ../state/toy
