@@ -19,7 +19,7 @@ pub fn features(dog: Motion) -> List<Part> {
   face = dog.figure.face()
 
   // This is how the pull on anything floppy differs from when the dog stands still.
-  pull = face.turn.inverse().rotate(dog.swing - up) + up
+  pull = face.turn.inverse().rotate(dog.ears.swing - up) + up
   flop = pull / max(1.0, pull.length())
 
   var parts = snout(flop)

@@ -8,12 +8,16 @@ import ../rules/puppet { Joint, Puppet, seated }
 import ../rules/rig { Rig }
 import ./anatomy { build }
 import ./contacts { add_contacts }
+import ./ears { Ears }
 import ./figure { Figure, are_hips_joined, is_threaded, standing_joins_the_hips }
 import ./geometry { Frame, Vector, axes, forward, up, vector, zero }
 import ./linkage { Link, Linkage, frame_of, moved_body, moved_joints, unknown_count }
 import ./pokes { Poke, add_pokes, step_pokes }
+import ./settling { Settling }
 import ./solver { Problem }
 import ./tethers { add_tethers }
+
+part hips
 
 pub const steps_per_second = 120
 
@@ -21,10 +25,6 @@ pub const steps_per_second = 120
 // small would be down before you saw it go.
 const fall = 0.17
 const speed_kept = 0.99
-
-// The furthest that a leg may be from the middle of its socket, in millimeters.
-const max_strain = 1.0
-const max_corrections = 6
 
 const no_changes = List.filled(unknown_count, 0.0)
 
@@ -52,13 +52,8 @@ pub type Motion {
   pub readonly earlier: Figure,
   // The solver's last answer, which is a good guess at its next.
   changes: List<F64>,
-  // How far the ears and the tongue are trailing behind the head. They weigh nothing.
-  pub readonly swing: Vector = zero,
-  swing_speed: Vector = zero,
-  // How many steps ago the plate last moved.
-  steps_held: Int = steps_per_second,
-  // The same, unless the dog has been poked since.
-  steps_in_peace: Int = steps_per_second,
+  pub readonly ears: Ears = Ears(),
+  settling: Settling = Settling(),
   // The pokes that are under way or waiting, oldest first.
   pub readonly pokes: List<Poke> = [],
 }
@@ -70,10 +65,7 @@ pub fn Motion.new(rig: Rig, plate: Plate = Plate {}) -> Motion {
   claim are_hips_joined(result.figure)
 
   var dog = Motion.posed(Puppet(rig, plate, seated), anatomy.standing_body)
-  if plate != (Plate {}) {
-    dog.steps_held = 0
-    dog.steps_in_peace = 0
-  }
+  if plate != (Plate {}) { dog.settling.note_plate_moved() }
 
   proof standing_joins_the_hips(dog.figure, dog.puppet)
   dog
@@ -93,14 +85,11 @@ pub fn Motion.rethread(edit self, rig: Rig) {
   self = Motion.new(rig, plate: @puppet.plate)
 }
 
-// A heap can go on creeping for ever, so it's taken to have settled after a few seconds.
-pub fn Motion.is_settled(self) -> Bool {
-  @steps_in_peace >= steps_per_second * (if @puppet.plate == Plate {} { 1 } else { 5 })
-}
+pub fn Motion.is_settled(self) -> Bool { @settling.is_over(@puppet.plate) }
 
 // Whether the plate has snapped home within the last second.
 pub fn Motion.has_just_sprung(self) -> Bool {
-  @puppet.plate == Plate {} and @steps_held < steps_per_second
+  @puppet.plate == Plate {} and @settling.has_plate_just_moved()
 }
 
 // Wakes the dog, and leaves the poke for a step to give.
@@ -111,7 +100,7 @@ pub fn Motion.poke(edit self, poke: Poke) {
   claim not @is_settled()
 
   @pokes.push(poke)
-  @steps_in_peace = 0
+  @settling.note_poke()
 }
 
 pub fn Motion.is_resting(self, goal: Plate) -> Bool { @puppet.plate == goal and @is_settled() }
@@ -135,72 +124,14 @@ pub fn Motion.step(edit self, goal: Plate) {
   claim are_hips_joined(@figure)
 
   plate = @puppet.plate.toward(goal)
-  @steps_held = if plate == @puppet.plate { @steps_held + 1 } else { 0 }
-  @steps_in_peace = min(@steps_in_peace + 1, @steps_held)
-  @swing_ears()
+  @settling.step()
+  if plate != @puppet.plate { @settling.note_plate_moved() }
+  @ears.step(@earlier, @figure)
   urges = weights.map(weight => @urge(weight))
   @earlier = @figure
   pushing = step_pokes(edit @pokes)
   @changes = @advance(plate, urges, pushing, copy @changes)
-  @mend_hips()
-
-  // Now and then the legs lock against each other. A jerk frees them, as it would in the real toy,
-  // and if three don't, the dog is stood right up.
-  for percent_kept in [80, 70, 50] {
-    if @figure.hip_strain() <= max_strain { return }
-    @jerk(percent_kept)
-    @mend_hips()
-  }
-
-  if @figure.hip_strain() <= max_strain { return }
-  @stand_up()
-}
-
-// Seats every bead and stops the dog dead, without moving the plate.
-fn Motion.stand_up(edit self) {
-  claim @puppet.plate == old @puppet.plate and @puppet.rig == old @puppet.rig
-  claim are_hips_joined(@figure)
-
-  @puppet = Puppet(@puppet.rig, @puppet.plate, seated)
-  @figure = Figure(@puppet, anatomy.standing_body)
-  @earlier = @figure
-  proof standing_joins_the_hips(@figure, @puppet)
-}
-
-// The ears are dragged by the head's motion, and spring back.
-fn Motion.swing_ears(edit self) {
-  drag = @earlier.face().at - @figure.face().at
-  @swing_speed = @swing_speed * 0.92 + (drag * 0.5 - @swing) * 0.05
-  @swing += @swing_speed
-}
-
-// The solver treats each swing as a straight line, so a fast one pulls the hips apart a little.
-fn Motion.mend_hips(edit self) {
-  claim @puppet.plate == old @puppet.plate and @puppet.rig == old @puppet.rig
-
-  for _ in 0..max_corrections {
-    if @figure.hip_strain() < max_strain / 4.0 { break }
-    _ = @advance(@puppet.plate, weights.map(_ => Urge { move: zero, spin: zero }), [], no_changes)
-  }
-}
-
-// Pulls the whole dog toward standing, keeping only a part of its pose.
-fn Motion.jerk(edit self, kept: Percent) {
-  claim @puppet.plate == old @puppet.plate and @puppet.rig == old @puppet.rig
-
-  var joints = copy @puppet.joints
-  for edit joint in joints {
-    joint = Joint { ..joint, gap: joint.gap * kept / 100, rock: joint.rock * kept / 100 }
-  }
-
-  (home, body, share) = (anatomy.standing_body, @figure.body, F64(kept) / 100.0)
-  @puppet = Puppet(@puppet.rig, @puppet.plate, joints)
-  @figure = Figure(@puppet, Frame {
-    at: home.at.mix(body.at, share),
-    turn: home.turn.slerp(body.turn, share),
-  })
-
-  @earlier = @figure
+  @rescue_hips()
 }
 
 // How a link would move in this step if nothing held it.

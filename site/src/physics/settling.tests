@@ -1,10 +1,10 @@
 // Whether the dog comes to rest, by itself or by being held still.
 import test_tabs { css, wait }
 import ../helpers { furthest_move, open_page, slacks }
-import ../rules/plate { Plate, Press }
+import ../rules/plate { Press }
 import ../rules/rig { classic }
 import ./contacts
-import ./motion { Motion, steps_per_second }
+import ./motion { Motion }
 
 test "five seconds after the plate stops, the dog is held still until the thumb moves" {
   set_time_limit(120s)
