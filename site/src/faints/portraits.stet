@@ -10,5 +10,5 @@ const stills: Str = embed "portraits.jsonl"
 
 pub fn portrait(faint: Faint) -> Motion {
   kept = json.try_decode<Still>(stills.lines()[Int(faint)]) else panic("a portrait is damaged")
-  kept.pose(faint.rig(), faint.press(0)?.plate() else Plate {})
+  kept.pose(faint.rig(), Plate.under(faint.press(0)))
 }

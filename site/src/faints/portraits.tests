@@ -3,7 +3,7 @@ import ../rules/beads { bead_count }
 
 fn act_out(faint: Faint) -> Motion {
   var dog = Motion(faint.rig())
-  for step in 0..steps_per_second { dog.step(faint.press(step)?.plate() else Plate {}) }
+  for step in 0..steps_per_second { dog.step(Plate.under(faint.press(step))) }
 
   dog
 }

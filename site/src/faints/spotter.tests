@@ -7,7 +7,7 @@ fn spotted(rig: Rig, press: fn(Int) -> Press?, from: Plate = Plate {}) -> List<F
   var dog = Motion(rig, plate: from), spotter = Spotter(), seen = List<Faint>()
   for step in 0..3 * steps_per_second {
     thumb = if step < 2 * steps_per_second { press(step) } else { none }
-    dog.step(thumb?.plate() else Plate {})
+    dog.step(Plate.under(thumb))
     spotter.watch(dog)
     if spotter.faint() is some(faint) and not seen.has(faint) { seen.push(faint) }
   }
@@ -48,7 +48,7 @@ test "a tail that just droops isn't wagging" {
 
 test "a hint works if the dog is rethreaded while the plate is held" {
   faint = each(Faint.all.filter(it => it.rig() != classic))
-  held = faint.press(0)?.plate() else Plate {}
+  held = Plate.under(faint.press(0))
   expect spotted(faint.rig(), step => faint.press(step), from: held) == [faint]
 }
 

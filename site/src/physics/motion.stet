@@ -111,7 +111,7 @@ pub fn Motion.follow(edit self, thumb: Press?) {
   claim @puppet.plate == (old @puppet.plate).toward(aim) and @puppet.rig == old @puppet.rig
   claim if are_hips_joined(old @figure) { are_hips_joined(@figure) }
 
-  goal = thumb?.plate() else Plate {}
+  goal = Plate.under(thumb)
   if not @is_resting(goal) { @step(goal) }
 }
 

@@ -94,6 +94,9 @@ pub fn Press.plate(self) -> Plate {
   }
 }
 
+// The same for a thumb that may be off the plate, which then springs home.
+pub fn Plate.under(thumb: Press?) -> Plate { thumb?.plate() else Plate {} }
+
 pub proof fn a_plate_at_rest_holds_every_string_taut(peg: Peg) { claim Plate {}.slack(peg) == 0 }
 
 pub proof fn the_center_loosens_every_string_alike(force: Percent, peg: Peg) {

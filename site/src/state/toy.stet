@@ -46,7 +46,7 @@ pub live press: Press? = match (@demonstration, @steps_shown) {
 // A trick has no pokes in it, so one in its take or its playing would make the two differ.
 pub live can_be_poked = recorder.phase != :rolling and @demonstration is not some(:trick(_))
 
-live goal = @press?.plate() else Plate {}
+live goal = Plate.under(@press)
 
 // This is only for when the page opens, since its plate is at rest.
 fn first_dog() -> Motion { Motion(workshop.design) }
