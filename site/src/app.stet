@@ -19,11 +19,10 @@ import ./views/take_timer { TakeTimer }
 with sound.Fingertip = sound.Loudspeaker {}
 
 // A new Motion comes with a new plate, so the page has to change its dog by `rethread`, unless
-// you're taking over from a demonstration. The last two exceptions only make a trick's picture, and
-// hand no Motion back.
+// it's opening or a press has ended a show. The last two exceptions only make a trick's picture,
+// and hand no Motion back.
 claim never uses Motion.posed except [
-  toy.first_dog,
-  toy.start_afresh,
+  toy.fresh_dog,
   Motion.rethread,
   portraits.portrait,
   recording.layers,

@@ -85,6 +85,9 @@ pub fn Motion.rethread(edit self, rig: Rig) {
   self = Motion.new(rig, plate: @puppet.plate)
 }
 
+// Stands the same dog up afresh, with no speed, swing or pokes left from before.
+pub fn Motion.stand_still(edit self) { @rethread(copy @puppet.rig) }
+
 pub fn Motion.is_settled(self) -> Bool { @settling.is_over(@puppet.plate) }
 
 // Whether the plate has snapped home within the last second.

@@ -5,9 +5,10 @@ import ../physics/motion { Motion, steps_per_second }
 import ../physics/pokes { Poke }
 import ../rules/beads { Bead }
 import ../rules/plate { Plate, Press }
+import ../tricks/recording { Take }
 import ../tricks/show { Show }
+import ./driver { Driver, Next }
 import ./hand
-import ./recorder
 import ./repertoire
 import ./shelf
 import ./sound
@@ -20,7 +21,7 @@ const longest_frame_ms = 34.0
 
 const click_shown_ms = 100.0
 
-pub var dog = first_dog()
+pub var dog = fresh_dog()
 var clatter = Clatter()
 
 // The beads that have just clicked into their seats, and when.
@@ -28,46 +29,60 @@ pub var clicks = Map<Bead, F64>()
 
 var spotter = Spotter()
 
-// The faint or the trick that the page is showing off.
-pub var demonstration: Show? = none
-
-// How many steps into it we are, or none while the dog is still getting up from its last faint.
-var steps_shown: Int? = none
+pub var driver = Driver.hand
 
 pub live faint = @spotter.faint()
-pub live rig = @demonstration?.rig() else workshop.design
-
-pub live press: Press? = match (@demonstration, @steps_shown) {
-  (none, _) if recorder.phase != :getting_up => hand.press
-  (some(shown), some(steps)) if steps < shown.steps() => shown.press(steps)
-  else => none
-}
-
-// A trick has no pokes in it, so one in its take or its playing would make the two differ.
-pub live can_be_poked = recorder.phase != :rolling and @demonstration is not some(:trick(_))
+pub live rig = @driver.show()?.rig() else workshop.design
+pub live press = @driver.press(hand.press)
+pub live can_be_poked = @driver.allows_pokes()
 
 live goal = Plate.under(@press)
 
-// This is only for when the page opens, since its plate is at rest.
-fn first_dog() -> Motion { Motion(workshop.design) }
+// Your own dog as it is when the page opens, standing over a plate at rest.
+fn fresh_dog() -> Motion { Motion(workshop.design) }
 
-pub fn demonstrate(shown: Show) {
-  recorder.stop()
-  hand.let_go()
-  @demonstration = shown
-  @steps_shown = none
-  @spotter = Spotter()
+pub fn play(show: Show) {
+  end_take()
+  get_up(:to_play(show))
 }
 
 // Returns false if the shelf is full.
 pub fn record() -> Bool {
-  recorder.stop()
+  end_take()
   if not shelf.check_room() { return false }
-  hand.let_go()
-  @demonstration = none
-  @spotter = Spotter()
-  if is_plate_home() { recorder.get_ready() } else { recorder.arm() }
+  get_up(:to_record)
+  if is_plate_home() { @driver = :ready_to_record }
   true
+}
+
+fn get_up(take next: Next) {
+  end_show(:replaced)
+  hand.let_go()
+  @spotter = Spotter()
+  @driver = :getting_up(next)
+}
+
+// Keeps the take, if it has had a press.
+pub fn end_take() {
+  if not @driver.is_in_a_take() { return }
+  if replace(edit @driver, :hand) is :recording(ended) {
+    shelf.keep_take(ended.rig, ended.thumbs, ended.highlight)
+  }
+}
+
+type Ending = finished | replaced | pressed | dog_changed
+
+// Every show ends here, and mustn't leave the dog where the hand could earn a faint from it.
+fn end_show(ending: Ending) {
+  if @driver.show() is none { return }
+  @driver = :hand
+  match ending {
+    // The dog is already up, or will be before the hand can press.
+    :finished | :replaced => {}
+    // Even the slack that the show had given could help this press, so the plate goes home too.
+    :pressed => @dog = fresh_dog()
+    :dog_changed => @dog.rethread(workshop.design)
+  }
 }
 
 pub fn poke(aimed: Poke) {
@@ -85,23 +100,21 @@ fn is_plate_home() -> Bool { @dog.puppet.plate == Plate {} }
 task give_way_to_the_hand {
   run while hand.press is not none
 
-  if @demonstration is not none { start_afresh() }
-}
-
-// A press could earn a faint from a demonstration's pose, or just from the slack that it had given,
-// so it finds the toy as it is when the page opens.
-fn start_afresh() {
-  @demonstration = none
-  @dog = Motion(workshop.design)
+  end_show(:pressed)
 }
 
 task give_way_to_the_workshop {
   restart on workshop.design
 
-  // If the dog stayed as a demonstration had left it, a tap would be enough to earn that faint.
-  if @demonstration is not none { @dog.rethread(workshop.design) }
-  @demonstration = none
-  recorder.stop()
+  end_show(:dog_changed)
+  end_take()
+}
+
+task keep_take_on_leaving {
+  loop {
+    await Window.wait_for(["pagehide"])
+    end_take()
+  }
 }
 
 // A dog is rethreaded standing up. If the plate is being pressed, it then falls afresh.
@@ -115,8 +128,8 @@ task rethread {
 }
 
 task move {
-  // A demonstration or a take is timed in steps, so it needs them even when the dog is still.
-  run while @demonstration is not none or recorder.phase != :off or not @dog.is_resting(@goal)
+  // A show or a take is timed in steps, so it needs them even when the dog is still.
+  run while @driver is not :hand or not @dog.is_resting(@goal)
 
   var last_frame = await Window.next_frame()
   var owed = step_ms / 2.0
@@ -133,34 +146,44 @@ task move {
   }
 }
 
+// The same press gives another faint from another pose, so a take and a show both begin with a dog
+// that's standing still.
 fn step() {
-  if recorder.phase == :ready and @press is not none {
-    // A take begins from the same still dog that it will be played back from.
-    @dog.rethread(@rig)
-    recorder.begin(@dog)
+  if @driver is :ready_to_record and @press is not none {
+    @dog.stand_still()
+    @driver = :recording(Take(@dog))
   }
 
-  @dog.follow(@press)
-  if @demonstration is some(shown) {
-    follow_demonstration(shown.steps())
-  } else if recorder.phase == :getting_up {
-    if is_plate_home() { recorder.get_ready() }
-  } else {
-    recorder.note(@press, @dog)
-    @spotter.watch(@dog)
-    if @faint is some(faint) { repertoire.add(faint) }
+  thumb = @press
+  @dog.follow(thumb)
+  match edit @driver {
+    :hand | :ready_to_record => spot_faints()
+    :getting_up(next) => if is_plate_home() { begin(next) }
+    :playing(show, steps_played) => {
+      steps_played += 1
+      if steps_played > show.steps() and is_plate_home() { end_show(:finished) }
+    }
+    :recording(rolling) => {
+      rolling.note(thumb, @dog)
+      if rolling.is_full() { end_take() }
+      spot_faints()
+    }
   }
 }
 
-fn follow_demonstration(steps_of_pressing: Int) {
-  if @steps_shown is some(steps) {
-    @steps_shown = steps + 1
-    if steps >= steps_of_pressing and is_plate_home() { @demonstration = none }
-  } else if is_plate_home() {
-    // The same press gives another faint from another pose, so this begins with a still dog.
-    @dog.rethread(@rig)
-    @steps_shown = 0
+fn begin(take next: Next) {
+  match next {
+    :to_play(show) => {
+      @dog.stand_still()
+      @driver = :playing(show, 0)
+    }
+    :to_record => @driver = :ready_to_record
   }
+}
+
+fn spot_faints() {
+  @spotter.watch(@dog)
+  if @faint is some(faint) { repertoire.add(faint) }
 }
 
 fn make_noises(now: F64) {

@@ -1,4 +1,4 @@
-// Something that the page can act out.
+// A show is whatever the page acts out by itself: a faint's demonstration, or a trick.
 import ../faints/faint { Faint }
 import ../physics/motion { steps_per_second }
 import ../rules/plate { Press }

@@ -31,7 +31,7 @@ pub view Album() {
         aria-pressed={@chosen == faint}
         on.click={
           @chosen = faint
-          toy.demonstrate(:faint(faint))
+          toy.play(:faint(faint))
           give_keys_after(event)
         }
       >

@@ -27,7 +27,7 @@ pub view OfferCard() {
         <button
           class="small primary"
           on.click={
-            toy.demonstrate(:trick(linked))
+            toy.play(:trick(linked))
             give_keys_after(event)
           }
         >

@@ -60,7 +60,7 @@ view Tile(item: Kept) {
       class="plain tile"
       aria-label="Play {item.trick.name}, {seconds(item.trick.thumbs.size)}"
       on.click={
-        toy.demonstrate(:trick(item.trick))
+        toy.play(:trick(item.trick))
         give_keys_after(event)
       }
     >

@@ -1,3 +1,4 @@
+// Recording a take, from "Record" to the shelf.
 import test_tabs { BrowserTab, becomes_true, css, role, wait }
 import ../helpers {
   caption, hold_key, is_standing, lengths, names, open_page, open_tricks, stay_down,
