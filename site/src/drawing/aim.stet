@@ -27,8 +27,8 @@ pub fn poke_at(dog: Motion, camera: Camera, x: F64, y: F64) -> Poke? {
 }
 
 // The base only gives way to the dog on its lid. Its side is pressed whatever hangs in front of it.
-pub fn is_dog_on_lid(dog: Motion, camera: Camera, x: F64, y: F64) -> Bool {
-  works.is_on_lid(x, y) and poke_at(dog, camera, x, y) is not none
+pub fn poke_on_lid(dog: Motion, camera: Camera, x: F64, y: F64) -> Poke? {
+  if works.is_on_lid(x, y) { poke_at(dog, camera, x, y) } else { none }
 }
 
 pub fn poke_head_right(dog: Motion, camera: Camera) -> Poke {

@@ -24,13 +24,13 @@ pub fn is_on_lid(x: F64, y: F64) -> Bool { (x / base_radius).hypot(y / lid_depth
 pub fn band(top: F64, bottom: F64, reach: F64 = base_radius) -> Text {
   bulge = squash * (base_radius * base_radius - reach * reach).sqrt()
   (upper, lower) = (top * rise + bulge, bottom * rise + bulge)
-  arc = "A{base_radius} {base_radius * squash} 0 0"
+  arc = "A{base_radius} {lid_depth} 0 0"
   "M{-reach} {upper}{arc} 0 {reach} {upper}V{lower}{arc} 1 {-reach} {lower}Z"
 }
 
 // The whole base's outline.
 pub fn silhouette() -> Text {
-  arc = "A{base_radius} {base_radius * squash} 0 0 1"
+  arc = "A{base_radius} {lid_depth} 0 0 1"
   "M{-base_radius} 0{arc} {base_radius} 0V{base_height * rise}{arc} {-base_radius} {base_height * rise}Z"
 }
 

@@ -1,9 +1,10 @@
 // The toy on its table. Its base can be pressed, the dog can be poked, and a drag that doesn't
 // press the base turns it round.
 import ../drawing/aim
-import ../drawing/camera { Camera }
+import ../drawing/camera { Camera, rise }
 import ../drawing/picture
-import ../drawing/works
+import ../drawing/works { lid_depth }
+import ../physics/anatomy { base_height, base_radius }
 import ../physics/pokes { Poke }
 import ../rules/plate { Press }
 import ../state/hand
@@ -11,17 +12,24 @@ import ../state/toy
 import ./base { Base }
 import ./dog { Dog }
 import ./pad { give_keys_to_the_plate }
-import ../physics/anatomy
 
 const radians_per_pixel = 0.01
 
 // A pointer that strays further than this from where it went down is a drag, in pixels.
 const poke_leeway = 6.0
 
-// The piece of the paper that's always in sight, in millimeters.
-const scene_top = -124.0
-const scene_width = 200.0
-const scene_height = 208.0
+// A piece of the paper, in millimeters. It reaches as far to the left of the lid's middle as to the
+// right.
+data Extent { top: F64, width: F64, height: F64 }
+
+// This much is always in sight.
+const scene = Extent { top: -124.0, width: 200.0, height: 208.0 }
+
+const base_outline = Extent {
+  top: -lid_depth,
+  width: 2.0 * base_radius,
+  height: base_height * rise + 2.0 * lid_depth,
+}
 
 // A pointer that's down on the picture. `poke` is what lifting it would do, and `owed` is how far
 // it has moved to the right without turning the toy.
@@ -36,20 +44,27 @@ pub view Stage() {
   var touches: List<Touch> = []
   live viewpoint = Camera(hand.turn)
 
-  fn put_down(event: PointerEvent) {
-    (x, y) = on_paper(event)
-    poke = aim.poke_at(toy.dog, @viewpoint, x, y)
-    forget(event.id)
-    @touches.push(Touch { id: event.id, from_x: event.client_x, from_y: event.client_y, poke })
-  }
+  // The base hears of a pointer before the picture does. If it's on a part of the dog that lies on
+  // the lid, the base hands it on to the picture, with the poke that it has found.
+  var handed_on: Poke? = none
 
   fn put_down_on_base(event: PointerEvent) {
-    (x, y) = on_paper_from_base(event)
-    if aim.is_dog_on_lid(toy.dog, @viewpoint, x, y) { return }
+    (x, y) = on_paper(event, base_outline)
+    @handed_on = aim.poke_on_lid(toy.dog, @viewpoint, x, y)
+    if @handed_on is none {
+      // Otherwise the picture would capture the pointer, and the base would never hear it lift.
+      event.stop_propagation()
+      if event.button == 0 { hand.put_down(event.id, spot_under(event)) }
+    }
+  }
 
-    // Otherwise the picture would capture the pointer, and the base would never hear it lift.
-    event.stop_propagation()
-    if event.button == 0 { hand.put_down(event.id, spot_under(event)) }
+  fn put_down_on_picture(event: PointerEvent) {
+    found = @handed_on.take()
+    if event.button != 0 { return }
+    (x, y) = on_paper(event, scene)
+    poke = found else aim.poke_at(toy.dog, @viewpoint, x, y)
+    forget(event.id)
+    @touches.push(Touch { id: event.id, from_x: event.client_x, from_y: event.client_y, poke })
   }
 
   fn slide(event: PointerEvent) {
@@ -71,12 +86,12 @@ pub view Stage() {
 
   <svg
     id="toy"
-    viewBox="{-scene_width / 2.0} {scene_top} {scene_width} {scene_height}"
+    viewBox="{-scene.width / 2.0} {scene.top} {scene.width} {scene.height}"
     role="img"
     aria-label="A collie made of wooden beads"
     // Otherwise the focus would leave the plate, which lets go of any keys that are held.
     on.mousedown.prevent={}
-    on.pointerdown={if event.button == 0 { put_down(event) }}
+    on.pointerdown={put_down_on_picture(event)}
     on.pointermove={slide(event)}
     on.pointerup={
       lift(event)
@@ -113,21 +128,16 @@ view Table() {
   <path class="planks" d="M-600 22h1200M-600 33h1200M-600 48h1200M-600 68h1200M-600 94h1200"/>
 }
 
-// The scene is drawn as large as it fits, in the middle of the picture.
-fn on_paper(event: PointerEvent) -> (F64, F64) {
-  scale = min(event.width / scene_width, event.height / scene_height)
+// Where a pointer is, in millimeters from the middle of the lid. The element that heard it shows
+// this piece of the paper in its middle, as large as it fits.
+fn on_paper(event: PointerEvent, shown: Extent) -> (F64, F64) {
+  scale = min(event.width / shown.width, event.height / shown.height)
   (right, down) = ((event.x - event.width / 2.0) / scale, (event.y - event.height / 2.0) / scale)
-  (right, scene_top + scene_height / 2.0 + down)
-}
-
-// The base's own events are measured from the corner of its outline.
-fn on_paper_from_base(event: PointerEvent) -> (F64, F64) {
-  scale = event.width / (2.0 * anatomy.base_radius)
-  (event.x / scale - anatomy.base_radius, event.y / scale - works.lid_depth)
+  (right, shown.top + shown.height / 2.0 + down)
 }
 
 // From the side, a press can only pick a point on the line that runs across the plate.
 fn spot_under(event: PointerEvent) -> Press {
-  across = (2.0 * event.x / event.width - 1.0) * anatomy.base_radius / works.peg_ring
+  across = on_paper(event, base_outline).0 / works.peg_ring
   Press.at(across * hand.turn.cos(), -across * hand.turn.sin())
 }
