@@ -32,6 +32,7 @@ hgroup p { max-width: none; margin: 0.2rem 0 0; color: #cfe3dc; font-size: 1rem;
 .corner button { border: 0; border-radius: 50%; color: inherit; background: rgb(40 20 5 / 0.55); }
 .corner button:hover { background: rgb(40 20 5 / 0.8); }
 
+/* In a window this narrow, the panel is down to about 26rem, and its controls need the margins' room. */
 @media (max-width: 48rem) {
   aside { padding-inline: 1rem; }
 }
@@ -42,6 +43,7 @@ hgroup p { max-width: none; margin: 0.2rem 0 0; color: #cfe3dc; font-size: 1rem;
   aside { padding: 1rem max(1rem, 50% - 16rem); }
 }
 
+/* On a phone, either way round, a full-size title would wrap or take height that the toy needs. */
 @media (max-width: 40rem), (max-height: 32rem) {
   hgroup { padding-top: 0.6rem; }
   h1 { font-size: 1.45rem; }

@@ -11,6 +11,7 @@ ellipse { fill: rgb(128 89 44 / 0.15); }
 /* The stroke bridges the open joints, so that a hanging head stays on. */
 .silhouette { fill: #b39a76; stroke: #b39a76; stroke-width: 2.5; stroke-linejoin: round; }
 
+/* In a panel this narrow, the longer hints take three lines. */
 @container (max-width: 25rem) {
   .hint { min-height: 3lh; }
 }

@@ -13,14 +13,20 @@ ul { display: grid; gap: 0.25rem; margin: 0; padding: 0; }
 
 .grip { grid-column: 1 / -1; display: flex; flex-wrap: wrap; gap: 0.6rem 1.25rem; align-items: center; white-space: nowrap; }
 .force { flex: 1; display: grid; grid-template-columns: auto 1fr 2.6em; gap: 0.6rem; align-items: center; }
+
+/* The width is the least that the slider asks for, which is over the 120 pixels that it needs. If
+   there isn't that much room, "Stay down" goes to the next line. The percentage doesn't count toward
+   that, and only stretches the slider to fill its column. */
 .force input { width: 8rem; min-width: 100%; }
 
+/* In a panel this narrow, the gauges' words would squeeze their bars, which need 20 pixels. */
 @container (max-width: 25rem) {
   /* The map gives way to the bars if a scroll bar takes some of the room. */
   .controls { grid-template-columns: minmax(0, 38%) minmax(10.4rem, 1fr); column-gap: 0.5rem; }
   .gauge { font-size: 0.72rem; gap: 0.25rem; }
 }
 
+/* A window this narrow is an upright phone, which has no keys. */
 @media (max-width: 30rem) {
   #pad-keys { display: none; }
 }

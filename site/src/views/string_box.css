@@ -21,10 +21,12 @@
 .pegs button:hover { background: rgb(255 255 255 / 0.35); }
 .pegs button[aria-pressed="true"] { border: 3px solid #173d3d; }
 
+/* In a panel this narrow, a string's name would wrap beside its peg's, and the map shows the pegs anyway. */
 @container (max-width: 25rem) {
   .strings .muted { display: none; }
 }
 
+/* On the smallest phones, half of the panel would cut off the name of a leg. */
 @container (max-width: 20rem) {
   .routes { grid-template-columns: minmax(0, 1fr); }
 }

@@ -26,6 +26,7 @@ ellipse { fill: #79a851; }
 .actions button { justify-self: stretch; padding-inline: 0.3rem; }
 .actions input, .actions small { grid-column: 1 / -1; width: 100%; min-width: 0; }
 
+/* In a panel this narrow, two buttons side by side would be cut off at the edge of their tile. */
 @container (max-width: 22rem) {
   .actions { grid-template-columns: minmax(0, 1fr); }
 }
