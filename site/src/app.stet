@@ -8,6 +8,7 @@ import ./state/hand
 import ./state/sound
 import ./state/toy
 import ./tricks/recording
+import ./tricks/trick_picture
 import ./views/caption { Caption }
 import ./views/controls { Controls }
 import ./views/dog { Varnishes }
@@ -25,8 +26,8 @@ claim never uses Motion.posed except [
   toy.fresh_dog,
   Motion.rethread,
   portraits.portrait,
-  recording.layers,
-  recording.highlight_of,
+  trick_picture.layers,
+  recording.picture_of,
 ]
 
 // Every poke has to go by the check that keeps it out of tricks.

@@ -7,7 +7,7 @@ import ./physics/geometry { Vector }
 import ./rules/plate { Press }
 import ./rules/rig { classic }
 import ./tricks/kept { Kept }
-import ./tricks/recording { highlight_of }
+import ./tricks/recording { picture_of }
 import ./tricks/trick { Trick }
 
 // Sound needs Chromium, which is much slower than the simulated browser, so it's off unless you
@@ -182,12 +182,7 @@ pub fn stock(tab: BrowserTab, count: Int, is_heard: Bool = true) {
     trick = Trick { name: "Trick {number}", rig: classic, thumbs }
     item = Kept { id: "{number}", place: number, trick }
     tab.store(:unsent, "trick/{number}", item.write(), is_heard: is_heard)
-    tab.store(
-      :unsent,
-      "trick-picture/{number}",
-      json.encode(highlight_of(trick)),
-      is_heard: is_heard,
-    )
+    tab.store(:unsent, "trick-picture/{number}", json.encode(picture_of(trick)), is_heard: is_heard)
   }
 }
 

@@ -7,8 +7,9 @@ import worker
 import widgets/toasts
 import ../rules/rig { Rig }
 import ../tricks/kept { Kept, free_name, full_shelf, newest_first, next_place }
-import ../tricks/recording { Snapshot, highlight_of }
+import ../tricks/recording { picture_of }
 import ../tricks/trick { Name, Thumbs, Trick }
+import ../tricks/trick_picture { Picture }
 
 // This area outlasts a crash of the browser.
 const area = page.StorageArea.unsent
@@ -37,11 +38,11 @@ fn read_all() -> List<Kept> {
   })
 }
 
-fn read_pictures() -> Map<Text, Snapshot> {
-  var found = Map<Text, Snapshot>()
+fn read_pictures() -> Map<Text, Picture> {
+  var found = Map<Text, Picture>()
   for key in Storage.keys(area) {
     id = key.strip_prefix(picture_prefix) else continue
-    found[id] = json.try_decode<Snapshot>(Storage.get(area, key) else continue) else continue
+    found[id] = json.try_decode<Picture>(Storage.get(area, key) else continue) else continue
   }
 
   found
@@ -65,7 +66,7 @@ pub fn check_room() -> Bool {
   false
 }
 
-pub fn keep_linked(offered: Trick, picture: Snapshot?) {
+pub fn keep_linked(offered: Trick, picture: Picture?) {
   refresh()
   if @tricks.any(it => it.trick == offered) {
     toasts.show("“{offered.name}” is already on the shelf.")
@@ -74,17 +75,17 @@ pub fn keep_linked(offered: Trick, picture: Snapshot?) {
   }
 }
 
-pub fn keep_take(rig: Rig, thumbs: Thumbs, picture: Snapshot) {
+pub fn keep_take(rig: Rig, thumbs: Thumbs, picture: Picture) {
   refresh()
   add(Trick { name: free_name(@tricks), rig, thumbs }, picture)
 }
 
-fn add(trick: Trick, take picture: Snapshot?) {
+fn add(trick: Trick, take picture: Picture?) {
   // The place sets its key apart from those on the shelf, and the rest from any being saved just
   // now.
   place = next_place(@tricks, Clock.now().ms())
   id = "{place}-{page.uuid()}"
-  if picture is some(snapshot) { @pictures[id] = snapshot }
+  if picture is some(found) { @pictures[id] = found }
   put(Kept { id, place, trick })
 }
 
@@ -176,6 +177,6 @@ task find_picture {
   restart on @unpictured
 
   item = copy (@unpictured else return)
-  @pictures[item.id] = await worker.run(() => highlight_of(item.trick)) else return
+  @pictures[item.id] = await worker.run(() => picture_of(item.trick)) else return
   if @saved.has(item) { save_picture(item.id) }
 }

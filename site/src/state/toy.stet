@@ -66,7 +66,7 @@ fn get_up(take next: Next) {
 pub fn end_take() {
   if not @driver.is_in_a_take() { return }
   if replace(edit @driver, :hand) is :recording(ended) {
-    shelf.keep_take(ended.rig, ended.thumbs, ended.highlight)
+    shelf.keep_take(ended.rig, ended.thumbs, ended.picture)
   }
 }
 

@@ -1,37 +1,24 @@
-// A take as it's being performed: what the thumb has done, and its most telling moment so far.
-import json { Json }
-import ../drawing/camera { Camera, first_turn }
-import ../drawing/picture { Layer }
+// A take as it's being performed: what the thumb has done, and the best pose so far for its
+// picture.
 import ../physics/figure { Figure }
 import ../physics/motion { Motion }
-import ../physics/still { Still }
 import ../rules/beads { bead_count }
-import ../rules/plate { Plate, Press }
+import ../rules/plate { Press }
 import ../rules/rig { Rig }
 import ./trick { Trick, most_steps }
-
-pub data Snapshot { plate: Plate, still: Still }
-Snapshot is Json { is_saved = true }
-
-fn Snapshot.new(dog: Motion) -> Snapshot { Snapshot { plate: dog.puppet.plate, still: Still(dog) } }
-
-// Until there's a snapshot, the dog is drawn standing.
-pub fn layers(rig: Rig, snapshot: Snapshot?) -> List<Layer> {
-  dog = if snapshot is some(it) { it.still.pose(rig, it.plate) } else { Motion(rig) }
-  picture.layers(dog, Camera(first_turn))
-}
+import ./trick_picture { Picture }
 
 pub type Take {
   pub readonly rig: Rig,
   pub readonly thumbs: List<Press?> = [],
   // The pose that was furthest from standing, and how far that was.
-  pub readonly highlight: Snapshot,
+  pub readonly picture: Picture,
   furthest: F64 = 0.0,
   standing: Figure,
 } where thumbs.size <= most_steps
 
 pub fn Take.new(standing: Motion) -> Take {
-  Take { rig: standing.puppet.rig, highlight: Snapshot(standing), standing: standing.figure }
+  Take { rig: standing.puppet.rig, picture: Picture(standing), standing: standing.figure }
 }
 
 // Call this after every step, with the thumb that the dog has just followed.
@@ -47,7 +34,7 @@ pub fn Take.note(edit self, thumb: Press?, dog: Motion) {
 
   if distance > @furthest {
     @furthest = distance
-    @highlight = Snapshot(dog)
+    @picture = Picture(dog)
   }
 }
 
@@ -55,7 +42,7 @@ pub fn Take.is_full(self) -> Bool { @thumbs.size == most_steps }
 
 // A link carries no picture, so its trick is acted out to find one. That can take seconds, so call
 // this in a worker.
-pub fn highlight_of(trick: Trick) -> Snapshot {
+pub fn picture_of(trick: Trick) -> Picture {
   var dog = Motion(trick.rig)
   var rehearsal = Take(dog)
   for thumb in trick.thumbs {
@@ -63,5 +50,5 @@ pub fn highlight_of(trick: Trick) -> Snapshot {
     rehearsal.note(thumb, dog)
   }
 
-  rehearsal.highlight
+  rehearsal.picture
 }

@@ -2,7 +2,7 @@ import ../rules/beads { Limb, head }
 import ../rules/rig { classic }
 
 fn pictured(rig: Rig, thumbs: List<Press?>) -> Figure {
-  best = highlight_of(Trick { name: "Flop", rig, thumbs })
+  best = picture_of(Trick { name: "Flop", rig, thumbs })
   best.still.pose(rig, best.plate).figure
 }
 

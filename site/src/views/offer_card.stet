@@ -4,7 +4,7 @@ import ../state/offer
 import ../state/toy
 import ../tricks/trick { seconds }
 import ./pad { give_keys_after, give_keys_to_the_plate }
-import ./trick_box { Likeness }
+import ./trick_box { TrickPicture }
 
 pub view OfferCard() {
   // A link that's pasted into an open tab doesn't reload it, and the drawer may be scrolled down.
@@ -17,7 +17,7 @@ pub view OfferCard() {
   linked = offer.linked else return
 
   <section id="offer" class="offer" aria-label="A trick from a link">
-    <div class="picture"><Likeness rig={linked.rig} snapshot={offer.picture}/></div>
+    <div class="picture"><TrickPicture rig={linked.rig} picture={offer.picture}/></div>
     <div>
       <p>
         <strong class="trick-name">{linked.name}</strong>

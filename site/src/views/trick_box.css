@@ -16,8 +16,8 @@
 li { display: grid; grid-template: 1fr auto / minmax(0, 1fr); margin: 0; border-radius: 0.6rem; background: var(--tray); }
 li button { scroll-margin-top: 3.5rem; }
 
-.likeness { display: block; width: 100%; height: 100%; }
-.tile .likeness { height: 7.5rem; }
+.trick-picture { display: block; width: 100%; height: 100%; }
+.tile .trick-picture { height: 7.5rem; }
 .waiting { opacity: 0.45; }
 ellipse { fill: #79a851; }
 .trick-name { font-size: 0.875rem; }

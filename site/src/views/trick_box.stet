@@ -8,8 +8,8 @@ import ../state/shelf
 import ../state/toy
 import ../state/workshop
 import ../tricks/kept { Kept }
-import ../tricks/recording { Snapshot }
 import ../tricks/trick { Name, most_characters, seconds }
+import ../tricks/trick_picture { Picture }
 import ./dog { Dog }
 import ./pad { give_keys_after, give_keys_to_the_plate }
 
@@ -64,7 +64,7 @@ view Tile(item: Kept) {
         give_keys_after(event)
       }
     >
-      <Likeness rig={item.trick.rig} snapshot={shelf.pictures.get(item.id)}/>
+      <TrickPicture rig={item.trick.rig} picture={shelf.pictures.get(item.id)}/>
       <strong class="trick-name">{item.trick.name}</strong>
       <span class="length muted">{seconds(item.trick.thumbs.size)}</span>
       if shelf.unsaved.any(it => it.id == item.id) { <span class="badge danger">"Not saved"</span> }
@@ -136,14 +136,14 @@ view NameForm(item: Kept, on.close) {
   </form>
 }
 
-pub view Likeness(rig: Rig, snapshot: Snapshot?) {
+pub view TrickPicture(rig: Rig, picture: Picture?) {
   <svg
-    class="likeness"
-    class.waiting={snapshot is none}
+    class="trick-picture"
+    class.waiting={picture is none}
     viewBox="-95 -115 190 175"
     aria-hidden="true"
   >
     <ellipse rx="56" ry="15"/>
-    <Dog layers={recording.layers(rig, snapshot)}/>
+    <Dog layers={trick_picture.layers(rig, picture)}/>
   </svg>
 }
