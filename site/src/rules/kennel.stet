@@ -28,7 +28,7 @@ pub fn Kennel.keep(edit self, dog: Str) {
 }
 
 // Goes back one dog from the one that's on the screen.
-pub fn Kennel.take_back(edit self, seen: Str) {
+pub fn Kennel.undo(edit self, seen: Str) {
   // A tab that's out of date mustn't throw away a dog that it has never shown.
   claim if seen == old @dog and not old @earlier.is_empty() {
     @earlier + [@dog] == old @earlier

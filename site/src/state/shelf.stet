@@ -71,28 +71,30 @@ pub fn keep_linked(offered: Trick, picture: Picture?) {
   if @tricks.any(it => it.trick == offered) {
     toasts.show("“{offered.name}” is already on the shelf.")
   } else if check_room() {
-    add(offered, picture)
+    add_as_newest(offered, picture)
   }
 }
 
 pub fn keep_take(rig: Rig, thumbs: Thumbs, picture: Picture) {
   refresh()
-  add(Trick { name: free_name(@tricks), rig, thumbs }, picture)
+  add_as_newest(Trick { name: free_name(@tricks), rig, thumbs }, picture)
 }
 
-fn add(trick: Trick, take picture: Picture?) {
+// Gives a trick an id, and the first place on the shelf.
+fn add_as_newest(trick: Trick, take picture: Picture?) {
   // The place sets its key apart from those on the shelf, and the rest from any being saved just
   // now.
   place = next_place(@tricks, Clock.now().ms())
   id = "{place}-{page.uuid()}"
   if picture is some(found) { @pictures[id] = found }
-  put(Kept { id, place, trick })
+  save_or_hold(Kept { id, place, trick })
 }
 
-fn put(item: Kept) {
+// If the browser won't save it, it's held until the page is left. Either way, the page says so.
+fn save_or_hold(item: Kept) {
   claim before Storage.set(_, key, text) { is_key_of(item.id, key) and text is not none }
 
-  if save(item) {
+  if try_to_save(item) {
     toasts.show("“{item.trick.name}” is on the shelf.", kind: :success)
   } else {
     @unsaved.push(item)
@@ -118,7 +120,7 @@ pub fn rename(id: Str, name: Name) {
 
   // If it's not there, another tab has deleted it, and it should stay deleted.
   item = @saved.first_where(it => it.id == id) else return
-  if not save(Kept { ..item, trick: Trick { ..item.trick, name } }) {
+  if not try_to_save(Kept { ..item, trick: Trick { ..item.trick, name } }) {
     toasts.show("This browser wouldn't save the new name.", kind: :error)
   }
 
@@ -140,7 +142,7 @@ pub fn delete(id: Str) {
 
   // That may have made room for the ones that couldn't be saved.
   for waiting in replace(edit @unsaved, []) {
-    if waiting.id != id and not save(waiting) { @unsaved.push(waiting) }
+    if waiting.id != id and not try_to_save(waiting) { @unsaved.push(waiting) }
   }
 
   refresh()
@@ -150,10 +152,11 @@ pub fn delete(id: Str) {
 pub fn take_back() {
   item = @deleted.take() else return
   refresh()
-  if not @tricks.any(it => it.id == item.id) { put(item) }
+  if not @tricks.any(it => it.id == item.id) { save_or_hold(item) }
 }
 
-fn save(item: Kept) -> Bool {
+// Only writes to the browser's storage, and returns false if that's refused.
+fn try_to_save(item: Kept) -> Bool {
   is_saved = Storage.set(area, prefix + item.id, item.write())
   if is_saved { save_picture(item.id) }
   is_saved

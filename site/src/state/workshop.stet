@@ -24,18 +24,21 @@ pub fn swap(bead: Bead, shape: Shape) { change((edit it) => it.swap(bead, shape)
 pub fn swap_all(limb: Limb, shape: Shape) { change((edit it) => it.swap_all(limb, shape)) }
 pub fn tie(string: Limb, peg: Peg) { change((edit it) => it.tie(string, peg)) }
 pub fn reroute(string: Limb, leg: Leg) { change((edit it) => it.reroute(string, leg)) }
-pub fn adopt(other: Rig) { change((edit it) => it = other) }
 
-// Makes this your own dog in one step. A linked dog that was on show just goes.
-pub fn make_own(dog: Rig) {
+// This is a change like those above, so Undo leads back through a linked dog that was on show.
+pub fn change_to_original() { change((edit it) => it = classic) }
+
+// This replaces the saved dog, and not the one on show. A linked dog just goes, so Undo leads
+// straight back to your own.
+pub fn replace_own_dog(dog: Rig) {
   written = pattern.write(dog)
   @saved.change(it => it.keep(written))
   end_visit()
 }
 
-pub fn take_back() {
+pub fn undo() {
   seen = @saved.value.dog
-  if @design == @own { @saved.change(it => it.take_back(seen)) }
+  if @design == @own { @saved.change(it => it.undo(seen)) }
   end_visit()
 }
 

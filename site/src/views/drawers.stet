@@ -41,13 +41,13 @@ pub view Drawers() {
     }
   </tabs.Panel>
   <footer class="row">
-    <button class="small ghost" disabled={not workshop.can_undo} on.click={workshop.take_back()}>
+    <button class="small ghost" disabled={not workshop.can_undo} on.click={workshop.undo()}>
       <Icon name={icons.undo_2}/>"Undo"
     </button>
     <button
       class="small ghost"
       disabled={workshop.design == classic}
-      on.click={workshop.adopt(classic)}
+      on.click={workshop.change_to_original()}
     >
       <Icon name={icons.dog}/>"Original dog"
     </button>

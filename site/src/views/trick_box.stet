@@ -83,7 +83,7 @@ view Tile(item: Kept) {
         <button
           class="small ghost"
           aria-label="Use this dog: {item.trick.name}"
-          on.click={workshop.make_own(item.trick.rig)}
+          on.click={workshop.replace_own_dog(item.trick.rig)}
         >
           "Use this dog"
         </button>
